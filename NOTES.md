@@ -1,0 +1,13 @@
+# Notes
+
+## Open questions about the spec
+- **Should the view follow a top row that moved?** The spec says to report where that row ended up, so it's followed, even to the far end of the list. A program that would sooner stay among the row's old neighbors has to work that out from the steps.
+- **Where does a row end up if it's removed?** It leaves the selection, and no other row is selected in its place. The top passes to the next row below it that stayed in order.
+
+## Rules that must always hold
+1. Applying the steps in order turns my old list into exactly the new one, even with duplicate identities. No step reaches outside the list.
+2. A row that's in both lists is never removed and reinserted.
+3. No more rows move than have to.
+4. My selection and my top row stay on the rows that they were on. A row that I didn't select never becomes selected.
+5. A row is only refreshed if its contents changed, and neighboring edits come as one step.
+6. My callbacks are never asked about a row that doesn't exist.
