@@ -1,0 +1,28 @@
+// Slow, plain answers for the tests to compare with, and lists to try. None of it calls the
+// library.
+
+// The length of the longest common subsequence, by the textbook's table.
+pub fn most_in_order<T: Equal>(before: [T], after: [T]) -> Int {
+  var above = List.filled(after.size + 1, 0)
+  for a in before {
+    var row: List<Int> = [0]
+    for j, b in after {
+      row.push(if a == b { above[j] + 1 } else { max(above[j + 1], row[j]) })
+    }
+
+    above = row
+  }
+
+  above[after.size]
+}
+
+// Every word of up to `longest` letters. In the tests, each letter is a row's identity.
+pub fn all_words(letters: Str, longest: Size) -> List<Text> {
+  var words: List<Text> = [""], at = 0
+  while at < words.size and words[at].size < longest {
+    for letter in letters.chars { words.push("{words[at]}{letter}") }
+    at += 1
+  }
+
+  words
+}

@@ -1,0 +1,31 @@
+// Parts of the two lists, as the search for rows that stayed in order divides them.
+
+// A place in both lists at once, just above the rows that it names.
+pub data Point { old_row: Size, new_row: Size }
+
+// A stretch of the old list, and the stretch of the new list that it's compared with.
+pub data Region { from: Point, to: Point }
+  where from.old_row <= to.old_row and from.new_row <= to.new_row
+
+// What a search learned about the longest sequence of rows that a region's two stretches share.
+pub type Split =
+  | through(Point)  // One such sequence lies wholly above and below this point.
+  | nothing_shared
+
+pub fn Region.whole(old_size: Size, new_size: Size) -> Region {
+  Region {
+    from: Point { old_row: 0, new_row: 0 },
+    to: Point { old_row: old_size, new_row: new_size },
+  }
+}
+
+pub fn Region.old_size(self) -> Size { @to.old_row - @from.old_row }
+pub fn Region.new_size(self) -> Size { @to.new_row - @from.new_row }
+
+pub fn Point.down(self, rows: Size) -> Point {
+  Point { old_row: @old_row + rows, new_row: @new_row + rows }
+}
+
+pub fn Point.up(self, rows: Size) -> Point {
+  Point { old_row: @old_row - rows, new_row: @new_row - rows }
+}
