@@ -26,3 +26,8 @@ pub fn all_words(letters: Str, longest: Size) -> List<Text> {
 
   words
 }
+
+// How many rows the lists share, where a duplicate counts as often as it's in both.
+pub fn rows_in_both<T: Key + Copy>(before: [T], after: [T]) -> Int {
+  Set.of(before).keys().sum(id => min(before.count(a => a == id), after.count(b => b == id)))
+}
