@@ -1,0 +1,50 @@
+import ./matching
+import ./search
+
+// Each letter is a row, and a capital is the same row with other contents.
+fn steps_between(before: Str, after: Str) -> List<Step> {
+  (old_ids, new_ids) = (before.lower_ascii(), after.lower_ascii())
+  runs = search.rows_in_order(before.size, after.size, (i, j) => old_ids[i] == new_ids[j])
+  paired = matching.Matching(before.size, after.size, runs, (i, j) => old_ids[i] == new_ids[j])
+  steps_for(paired, (i, j) => before[i] == after[j])
+}
+
+fn remove(at: Size, count: Size) -> Step { :remove(Rows { at, count }) }
+fn insert(at: Size, count: Size) -> Step { :insert(Rows { at, count }) }
+fn refresh(at: Size, count: Size) -> Step { :refresh(Rows { at, count }) }
+fn move(from: Size, to: Size, count: Size) -> Step { :move(Move { from, to, count }) }
+
+test "lists that are the same need no steps" {
+  expect steps_between("", "") == []
+  expect steps_between("abca", "abca") == []
+}
+
+test "neighbors are removed together, from the bottom up" {
+  expect steps_between("abcdef", "ad") == [remove(4, 2), remove(1, 2)]
+  expect steps_between("abc", "") == [remove(0, 3)]
+}
+
+test "neighbors are inserted together, from the top down" {
+  expect steps_between("ad", "abcdef") == [insert(1, 2), insert(4, 2)]
+  expect steps_between("", "abc") == [insert(0, 3)]
+}
+
+test "neighbors are refreshed together, even if one of them moved" {
+  expect steps_between("abcde", "aBCdE") == [refresh(1, 2), refresh(4, 1)]
+  expect steps_between("abcd", "DAbc") == [move(3, 0, 1), refresh(0, 2)]
+}
+
+test "a block moves in one step, up or down" {
+  expect steps_between("abcdefg", "aefgbcd").size == 1
+  expect steps_between("abcdefg", "afgbcde") == [move(5, 1, 2)]
+  expect steps_between("abcdefg", "defgabc") == [move(0, 4, 3)]
+}
+
+test "a block still moves in one step if it loses or gains a row inside" {
+  expect steps_between("axbcde", "cdeayb") == [remove(1, 1), move(0, 3, 2), insert(4, 1)]
+}
+
+test "neighbors that part, or change places, move separately" {
+  expect steps_between("abcdefg", "cdeafgb") == [move(0, 4, 1), move(0, 6, 1)]
+  expect steps_between("abcde", "cdeba") == [move(1, 4, 1), move(0, 4, 1)]
+}
