@@ -19,6 +19,8 @@ pub fn rows_in_order(
 
 // Each split halves the edits, so the depth of this recursion is a logarithm of their number.
 fn collect(edit runs: List<Run>, region: Region, same_row: fn(Size, Size) -> Bool) {
+  decreases region.old_size() + region.new_size()
+
   head = common_head(region, same_row)
   from = region.from.down(head)
   tail = common_tail(Region { from, to: region.to }, same_row)

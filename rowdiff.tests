@@ -1,0 +1,139 @@
+import random
+import ./core/model { all_words, most_in_order, rows_in_both }
+
+data Row { id: Int, contents: Int }
+
+// Each letter is a row, and a capital is the same row with other contents.
+fn rows_of(word: Str) -> List<Row> {
+  word.bytes.map(letter => Row { id: letter.lower_ascii(), contents: letter })
+}
+
+// The callbacks index real lists, so a question about a row that doesn't exist fails the test.
+fn changes_between(before: [Row], after: [Row]) -> Changes {
+  compare(
+    before.size,
+    after.size,
+    (i, j) => before[i].id == after[j].id,
+    (i, j) => {
+      expect before[i].id == after[j].id
+      before[i].contents == after[j].contents
+    },
+  )
+}
+
+// A row on a screen, which remembers its index in the old list unless it was inserted.
+data Widget { row: Row, old_row: Size? }
+
+// Applies the steps as a screen would. A step that reaches outside the list panics.
+fn apply(steps: [Step], before: [Row], after: [Row]) -> List<Widget> {
+  var screen = List.filled_by(before.size, i => Widget { row: before[i], old_row: i })
+  for step in steps {
+    match step {
+      :remove(rows) => {
+        for i in rows.at..rows.at + rows.count { expect screen[i].old_row == i }
+        screen.remove_range(rows.at, rows.at + rows.count)
+      }
+      :move(move) => {
+        block = copy screen[move.from..move.from + move.count]
+        screen.remove_range(move.from, move.from + move.count)
+        screen = screen[..move.to] + block + screen[move.to..]
+      }
+      :insert(rows) => {
+        for j in rows.at..rows.at + rows.count {
+          screen.insert(j, Widget { row: after[j], old_row: none })
+        }
+      }
+      :refresh(rows) => {
+        for j in rows.at..rows.at + rows.count {
+          expect screen[j].row.contents != after[j].contents
+          screen[j].row.contents = after[j].contents
+        }
+      }
+    }
+  }
+
+  screen
+}
+
+fn count_of(step: Step) -> Size {
+  match step {
+    :remove(rows) | :insert(rows) | :refresh(rows) => rows.count
+    :move(move) => move.count
+  }
+}
+
+// Whether a single step could do the work of these two.
+fn could_be_one(first: Step, second: Step) -> Bool {
+  match (first, second) {
+    (:remove(a), :remove(b)) => b.at <= a.at <= b.at + b.count
+    (:insert(a), :insert(b)) | (:refresh(a), :refresh(b)) => a.at <= b.at <= a.at + a.count
+    (:move(a), :move(b)) => {
+      (b.from == a.from + a.count and b.to == a.to + a.count and a.to < a.from)
+        or (b.from == a.from and b.to + b.count == a.to + a.count and a.to > a.from)
+    }
+    else => false
+  }
+}
+
+// Checks the rules in NOTES.md.
+fn expect_rules(before: [Row], after: [Row]) {
+  steps = changes_between(before, after).steps
+  screen = apply(steps, before, after)
+  expect screen.map(widget => widget.row) == after
+
+  (old_ids, new_ids) = (before.map(row => row.id), after.map(row => row.id))
+  shared = rows_in_both(old_ids, new_ids)
+  expect screen.count(widget => widget.old_row is not none) == shared
+
+  moved = steps.filter(step => step is :move(_)).sum(count_of)
+  expect moved == shared - most_in_order(old_ids, new_ids)
+
+  expect steps.all(step => count_of(step) > 0)
+  for i in 1..steps.size { expect not could_be_one(steps[i - 1], steps[i]) }
+}
+
+test "the rules hold for every pair of short lists, with duplicates and changed contents" {
+  words = all_words("aAbc", 3) + all_words("ab", 5)
+  for before in words {
+    for after in words { expect_rules(rows_of(before), rows_of(after)) }
+  }
+}
+
+test "the rules hold for every way to pick and order up to five unique rows" {
+  for after in all_words("abcdex", 5) {
+    if Set.of(after.bytes).size == after.size { expect_rules(rows_of("abcde"), rows_of(after)) }
+  }
+}
+
+// Edits a list a few times, a block of rows at a time, as a program's data changes.
+fn edited(edit rng: random.Rng, before: [Row], identities: Int) -> List<Row> {
+  var rows = copy before
+  for _ in 0..rng.below(12) {
+    at = rng.below(rows.size + 1)
+    end = at + rng.below(min(rows.size - at, 12) + 1)
+    match rng.below(6) {
+      0 => rows.remove_range(at, end)
+      1 => for _ in 0..rng.below(5) {
+        rows.insert(at, Row { id: rng.below(identities), contents: 0 })
+      }
+      2 => for edit row in rows[at..end] { row.contents += 1 }
+      3 => rng.shuffle(edit rows[at..end])
+      else => {
+        block = copy rows[at..end]
+        rows.remove_range(at, end)
+        to = rng.below(rows.size + 1)
+        rows = rows[..to] + block + rows[to..]
+      }
+    }
+  }
+
+  if rng.below(4) == 0 { rng.shuffle(edit rows) }
+  rows
+}
+
+test "the rules hold for longer lists, from all duplicates to all unique" (seed: u64) {
+  var rng = random.new(seed)
+  identities = [1, 2, 5, 30, 1_000_000][rng.below(5)]
+  before = List.filled_by(rng.below(100), _ => Row { id: rng.below(identities), contents: 0 })
+  expect_rules(before, edited(edit rng, before, identities))
+}
