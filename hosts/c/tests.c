@@ -1,0 +1,116 @@
+// Calls the built library as a C program does, and applies its steps to real arrays.
+#include "rowdiff.h"
+
+#include <stdio.h>
+#include <stdlib.h>
+#include <string.h>
+
+#define CHECK(condition)                                                    \
+  do {                                                                      \
+    if (!(condition)) {                                                     \
+      fprintf(stderr, "%s:%d: failed: %s\n", __FILE__, __LINE__, #condition); \
+      exit(1);                                                              \
+    }                                                                       \
+  } while (0)
+
+enum { MAX_ROWS = 200 };
+
+typedef struct { int id, contents; } Row;
+typedef struct { Row rows[2 * MAX_ROWS]; int64_t size; } List;
+typedef struct { List old, new; } Lists;
+
+static bool same_row(void *context, int64_t old_row, int64_t new_row) {
+  const Lists *lists = context;
+  CHECK(0 <= old_row && old_row < lists->old.size && 0 <= new_row && new_row < lists->new.size);
+  return lists->old.rows[old_row].id == lists->new.rows[new_row].id;
+}
+
+static bool same_contents(void *context, int64_t old_row, int64_t new_row) {
+  const Lists *lists = context;
+  CHECK(same_row(context, old_row, new_row));
+  return lists->old.rows[old_row].contents == lists->new.rows[new_row].contents;
+}
+
+static void take_out(List *list, int64_t at, int64_t count, Row *taken) {
+  CHECK(at >= 0 && count > 0 && at + count <= list->size);
+  memcpy(taken, list->rows + at, count * sizeof(Row));
+  list->size -= count;
+  memmove(list->rows + at, list->rows + at + count, (list->size - at) * sizeof(Row));
+}
+
+static void put_in(List *list, int64_t at, int64_t count, const Row *rows) {
+  CHECK(at >= 0 && count > 0 && at <= list->size);
+  memmove(list->rows + at + count, list->rows + at, (list->size - at) * sizeof(Row));
+  memcpy(list->rows + at, rows, count * sizeof(Row));
+  list->size += count;
+}
+
+static void check_steps(const Lists *lists, rowdiff_StepList steps) {
+  List screen = lists->old;
+  Row taken[MAX_ROWS];
+  for (size_t i = 0; i < steps.size; i++) {
+    rowdiff_Step step = steps.data[i];
+    switch (step.kind) {
+    case rowdiff_Step_remove:
+      take_out(&screen, step.remove.at, step.remove.count, taken);
+      break;
+    case rowdiff_Step_move:
+      take_out(&screen, step.move.from, step.move.count, taken);
+      put_in(&screen, step.move.to, step.move.count, taken);
+      break;
+    case rowdiff_Step_insert:
+      put_in(&screen, step.insert.at, step.insert.count, lists->new.rows + step.insert.at);
+      break;
+    case rowdiff_Step_refresh:
+      CHECK(step.refresh.at + step.refresh.count <= screen.size);
+      for (int64_t row = step.refresh.at; row < step.refresh.at + step.refresh.count; row++)
+        screen.rows[row].contents = lists->new.rows[row].contents;
+      break;
+    default:
+      CHECK(!"a known kind of step");
+    }
+  }
+
+  CHECK(screen.size == lists->new.size);
+  CHECK(memcmp(screen.rows, lists->new.rows, screen.size * sizeof(Row)) == 0);
+}
+
+static List random_list(int identities) {
+  List list = {.size = rand() % (MAX_ROWS + 1)};
+  for (int64_t i = 0; i < list.size; i++) list.rows[i] = (Row){rand() % identities, rand() % 2};
+  return list;
+}
+
+static void test_random_lists(void) {
+  for (int round = 0; round < 2000; round++) {
+    int identities = 1 + rand() % 300;
+    Lists lists = {random_list(identities), random_list(identities)};
+    rowdiff_Changes changes =
+        rowdiff_compare(lists.old.size, lists.new.size, same_row, &lists, same_contents, &lists);
+    check_steps(&lists, changes.steps);
+    rowdiff_drop_Changes(&changes);
+  }
+}
+
+static rowdiff_TryStatus try_compare(rowdiff_Heap *heap, int64_t old_size, Lists *lists) {
+  return rowdiff_TRY(heap, rowdiff_compare(old_size, lists->new.size, same_row, lists,
+                                           same_contents, lists));
+}
+
+static void test_a_call_that_stops_can_be_survived(void) {
+  Lists lists = {.old.size = MAX_ROWS, .new.size = MAX_ROWS};
+
+  rowdiff_Heap heap = {0};
+  CHECK(try_compare(&heap, -1, &lists) == rowdiff_PANICKED);
+  rowdiff_free_heap(&heap);
+
+  rowdiff_Heap small = {.limit = 100};
+  CHECK(try_compare(&small, lists.old.size, &lists) == rowdiff_OUT_OF_MEMORY);
+}
+
+int main(void) {
+  srand(1);
+  test_random_lists();
+  test_a_call_that_stops_can_be_survived();
+  puts("The C tests passed.");
+}

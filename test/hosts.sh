@@ -1,0 +1,16 @@
+#!/bin/sh
+# Builds the library for C, and runs the C programs against it. It starts in the package's folder.
+set -e
+
+stet build --lib c rowdiff.stet -o dist/c
+cc -O2 -c dist/c/rowdiff_rt.c -o dist/rowdiff_rt.o
+
+compile() {
+  name=$1
+  shift
+  cc -Wall -Wextra -Werror "$@" -iquote dist/c "hosts/c/$name.c" \
+    dist/rowdiff_rt.o dist/c/librowdiff.a -pthread -o "dist/$name"
+}
+
+compile tests -O1 -g -fsanitize=address,undefined -fno-sanitize-recover=all
+dist/tests
