@@ -3,13 +3,17 @@
 import ./core/matching { Matching }
 import ./core/search
 import ./core/steps { Step, steps_for }
+import ./core/view { BadView, View }
 
 pub data Changes {
   // Apply these in order: removals, then moves, then insertions, then refreshes.
   steps: List<Step>,
+  // The user's place in the new list. Rows that were removed have left the selection. If the top
+  // row was removed, the next row that stayed in order is at the top.
+  view: View,
 }
 
-// Compares an old list with a new one.
+// Compares an old list with a new one. `view` is the user's place in the old list.
 //
 // Each callback is given the index of an old row, and then that of a new row. `same_row` says
 // whether they have the same identity. `same_contents` is only asked about rows that do, and says
@@ -17,10 +21,13 @@ pub data Changes {
 export fn compare(
   old_size: Size,
   new_size: Size,
+  view: View,
   same_row: fn(Size, Size) -> Bool,
   same_contents: fn(Size, Size) -> Bool,
-) -> Changes {
+) -> Changes fails BadView {
+  if view.problem(old_size) is some(problem) { fail problem }
+
   runs = search.rows_in_order(old_size, new_size, same_row)
   matching = Matching(old_size, new_size, runs, same_row)
-  Changes { steps: steps_for(matching, same_contents) }
+  Changes { steps: steps_for(matching, same_contents), view: view.followed(matching) }
 }

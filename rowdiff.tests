@@ -9,10 +9,11 @@ fn rows_of(word: Str) -> List<Row> {
 }
 
 // The callbacks index real lists, so a question about a row that doesn't exist fails the test.
-fn changes_between(before: [Row], after: [Row]) -> Changes {
+fn changes_between(before: [Row], after: [Row], view: View) -> Changes {
   compare(
     before.size,
     after.size,
+    view,
     (i, j) => before[i].id == after[j].id,
     (i, j) => {
       expect before[i].id == after[j].id
@@ -55,6 +56,10 @@ fn apply(steps: [Step], before: [Row], after: [Row]) -> List<Widget> {
   screen
 }
 
+fn index_on(screen: [Widget], old_row: Int) -> Int? {
+  screen.find_where(widget => widget.old_row == old_row)
+}
+
 fn count_of(step: Step) -> Size {
   match step {
     :remove(rows) | :insert(rows) | :refresh(rows) => rows.count
@@ -77,7 +82,13 @@ fn could_be_one(first: Step, second: Step) -> Bool {
 
 // Checks the rules in NOTES.md.
 fn expect_rules(before: [Row], after: [Row]) {
-  steps = changes_between(before, after).steps
+  view = View {
+    selection: List.filled_by(before.size, i => i).filter(i => i % 3 != 1),
+    top: before.size / 2,
+  }
+
+  changes = changes_between(before, after, view)
+  steps = changes.steps
   screen = apply(steps, before, after)
   expect screen.map(widget => widget.row) == after
 
@@ -90,6 +101,10 @@ fn expect_rules(before: [Row], after: [Row]) {
 
   expect steps.all(step => count_of(step) > 0)
   for i in 1..steps.size { expect not could_be_one(steps[i - 1], steps[i]) }
+
+  expect changes.view.selection == view.selection.filter_map(i => index_on(screen, i))
+  expect 0 <= changes.view.top < max(after.size, 1)
+  if index_on(screen, view.top) is some(top) { expect changes.view.top == top }
 }
 
 test "the rules hold for every pair of short lists, with duplicates and changed contents" {
@@ -136,4 +151,10 @@ test "the rules hold for longer lists, from all duplicates to all unique" (seed:
   identities = [1, 2, 5, 30, 1_000_000][rng.below(5)]
   before = List.filled_by(rng.below(100), _ => Row { id: rng.below(identities), contents: 0 })
   expect_rules(before, edited(edit rng, before, identities))
+}
+
+test "a view that's outside the old list is refused" {
+  (before, after) = (rows_of("ab"), rows_of("abc"))
+  expect changes_between(before, after, View { selection: [2] }) fails :selection_outside(2)
+  expect changes_between(before, after, View { top: 2 }) fails :top_outside(2)
 }

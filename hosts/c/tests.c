@@ -81,36 +81,62 @@ static List random_list(int identities) {
   return list;
 }
 
+static rowdiff_ChangesOrBadView compare(Lists *lists, const rowdiff_View *view) {
+  return rowdiff_compare(lists->old.size, lists->new.size, view, same_row, lists, same_contents,
+                         lists);
+}
+
 static void test_random_lists(void) {
   for (int round = 0; round < 2000; round++) {
     int identities = 1 + rand() % 300;
     Lists lists = {random_list(identities), random_list(identities)};
-    rowdiff_Changes changes =
-        rowdiff_compare(lists.old.size, lists.new.size, same_row, &lists, same_contents, &lists);
-    check_steps(&lists, changes.steps);
-    rowdiff_drop_Changes(&changes);
+    rowdiff_ChangesOrBadView result = compare(&lists, &(rowdiff_View){0});
+    CHECK(result.kind == rowdiff_ChangesOrBadView_ok);
+    check_steps(&lists, result.ok.steps);
+    rowdiff_drop_Changes(&result.ok);
   }
 }
 
-static rowdiff_TryStatus try_compare(rowdiff_Heap *heap, int64_t old_size, Lists *lists) {
-  return rowdiff_TRY(heap, rowdiff_compare(old_size, lists->new.size, same_row, lists,
-                                           same_contents, lists));
+static void test_the_view_is_followed_or_refused(void) {
+  Lists lists = {
+      .old = {.rows = {{1, 0}, {2, 0}, {3, 0}, {4, 0}}, .size = 4},
+      .new = {.rows = {{4, 0}, {9, 0}, {1, 0}, {2, 0}}, .size = 4},
+  };
+  int64_t selected[] = {3, 2, 0};
+  rowdiff_View view = {.selection = {.data = selected, .size = 3}, .top = 1};
+
+  rowdiff_ChangesOrBadView result = compare(&lists, &view);
+  CHECK(result.kind == rowdiff_ChangesOrBadView_ok);
+  rowdiff_View moved = result.ok.view;
+  CHECK(moved.top == 3 && moved.selection.size == 2);
+  CHECK(moved.selection.data[0] == 0 && moved.selection.data[1] == 2);
+  rowdiff_drop_Changes(&result.ok);
+
+  selected[1] = -1;
+  result = compare(&lists, &view);
+  CHECK(result.kind == rowdiff_ChangesOrBadView_failed);
+  CHECK(result.failed.kind == rowdiff_BadView_selection_outside);
+  CHECK(result.failed.selection_outside == -1);
+}
+
+static rowdiff_TryStatus try_compare(rowdiff_Heap *heap, Lists *lists) {
+  rowdiff_View view = {0};
+  return rowdiff_TRY(heap, compare(lists, &view));
 }
 
 static void test_a_call_that_stops_can_be_survived(void) {
-  Lists lists = {.old.size = MAX_ROWS, .new.size = MAX_ROWS};
-
   rowdiff_Heap heap = {0};
-  CHECK(try_compare(&heap, -1, &lists) == rowdiff_PANICKED);
+  CHECK(try_compare(&heap, &(Lists){.old.size = -1}) == rowdiff_PANICKED);
   rowdiff_free_heap(&heap);
 
   rowdiff_Heap small = {.limit = 100};
-  CHECK(try_compare(&small, lists.old.size, &lists) == rowdiff_OUT_OF_MEMORY);
+  CHECK(try_compare(&small, &(Lists){.old.size = MAX_ROWS}) == rowdiff_OUT_OF_MEMORY);
 }
 
 int main(void) {
   srand(1);
   test_random_lists();
+  test_the_view_is_followed_or_refused();
   test_a_call_that_stops_can_be_survived();
   puts("The C tests passed.");
 }

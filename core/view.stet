@@ -1,0 +1,55 @@
+// Carries the user's place from the old list to the new one.
+
+import ./matching { Matching }
+
+// The user's place in a list.
+pub data View {
+  selection: List<Int> = [],  // The indexes of the selected rows, in any order.
+  top: Int = 0,               // The index of the top visible row, or 0 in an empty list.
+}
+
+// A view names a row that isn't in the old list. Each case has the index that was given.
+pub type BadView = selection_outside(Int) | top_outside(Int)
+
+BadView is Shown {
+  fn text(self) -> Text {
+    match self {
+      :selection_outside(row) => "the selected row {row} isn't in the old list"
+      :top_outside(row) => "the top row {row} isn't in the old list"
+    }
+  }
+}
+
+// Says what's wrong with this as a view of a list of `size` rows, if anything is.
+pub fn View.problem(self, size: Size) -> BadView? {
+  if @selection.first_where(row => not 0 <= row < size) is some(row) {
+    return :selection_outside(row)
+  }
+
+  if @top == 0 or 0 <= @top < size { none } else { :top_outside(@top) }
+}
+
+// A removed row passes its selection to nobody, since the user's next key might delete that row.
+pub fn View.followed(self, matching: Matching) -> View {
+  var selection = List<Int>()
+  for row in @selection {
+    if matching.destinations[row] is some(new_row) { selection.push(new_row) }
+  }
+
+  View { selection, top: new_top(@top, matching) }
+}
+
+fn new_top(top: Size, matching: Matching) -> Size {
+  if matching.destinations.is_empty() or matching.origins.is_empty() { return 0 }
+  if matching.destinations[top] is some(new_row) { return new_row }
+
+  // The top row is gone. A row that moved could take the view anywhere, so only the others count.
+  var past_stayed: Size = 0
+  for new_row, origin in matching.origins {
+    :stayed(old_row) = origin else continue
+    if old_row > top { return new_row }
+    past_stayed = new_row + 1
+  }
+
+  min(past_stayed, matching.origins.size - 1)
+}

@@ -1,0 +1,45 @@
+import ./matching
+import ./search
+
+// Each letter is a row.
+fn follow(view: View, before: Str, after: Str) -> View {
+  runs = search.rows_in_order(before.size, after.size, (i, j) => before[i] == after[j])
+  view.followed(matching.Matching(before.size, after.size, runs, (i, j) => before[i] == after[j]))
+}
+
+fn top_after(top: Int, before: Str, after: Str) -> Int { follow(View { top }, before, after).top }
+
+test "the selection follows its rows, in the order given, and loses those that are removed" {
+  expect follow(View { selection: [3, 2, 0] }, "abcd", "dxab").selection == [0, 2]
+  expect follow(View { selection: [1] }, "abc", "axc").selection == []
+}
+
+test "a selected duplicate stays on its own copy" {
+  expect follow(View { selection: [2] }, "aba", "xaba").selection == [3]
+}
+
+test top_after {
+  // The top row is still there.
+  0, "abc", "xyabc"  => 2
+  3, "abcd", "dabc"  => 0
+  // The next row that stayed takes over, past any that were inserted or moved.
+  1, "abcd", "axyd"  => 3
+  2, "abcde", "dabe" => 3
+  // Nothing below it stayed, so the view begins after the rows that did, or at the last row.
+  2, "abcd", "abxy"  => 2
+  3, "abcd", "ab"    => 1
+  2, "abc", "xyz"    => 0
+  // One list is empty.
+  2, "abc", ""       => 0
+  0, "", "abc"       => 0
+}
+
+test "a view has to be inside its list" {
+  expect View { selection: [0, 2], top: 2 }.problem(3) is none
+  expect View {}.problem(0) is none
+  expect View { selection: [0, 3] }.problem(3) == :selection_outside(3)
+  expect View { selection: [-1] }.problem(3) == :selection_outside(-1)
+  expect View { selection: [0] }.problem(0) == :selection_outside(0)
+  expect View { top: 3 }.problem(3) == :top_outside(3)
+  expect View { top: -1 }.problem(3) == :top_outside(-1)
+}
