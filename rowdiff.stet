@@ -25,9 +25,26 @@ export fn compare(
   same_row: fn(Size, Size) -> Bool,
   same_contents: fn(Size, Size) -> Bool,
 ) -> Changes fails BadView {
+  compare_hashed(old_size, new_size, view, _ => 0, _ => 0, same_row, same_contents)
+}
+
+// Does the same as `compare`, and is much faster if many rows of a long list have changed.
+//
+// `old_hash` and `new_hash` give a hash of a row's identity, such as its id. Rows with the same
+// identity need the same hash, or they may be removed and reinserted. Other rows may share one too,
+// which only costs time.
+export fn compare_hashed(
+  old_size: Size,
+  new_size: Size,
+  view: View,
+  old_hash: fn(Size) -> u64,
+  new_hash: fn(Size) -> u64,
+  same_row: fn(Size, Size) -> Bool,
+  same_contents: fn(Size, Size) -> Bool,
+) -> Changes fails BadView {
   if view.problem(old_size) is some(problem) { fail problem }
 
   runs = search.rows_in_order(old_size, new_size, same_row)
-  matching = Matching(old_size, new_size, runs, same_row)
+  matching = Matching(old_size, new_size, runs, old_hash, new_hash, same_row)
   Changes { steps: steps_for(matching, same_contents), view: view.followed(matching) }
 }

@@ -8,17 +8,44 @@ fn rows_of(word: Str) -> List<Row> {
   word.bytes.map(letter => Row { id: letter.lower_ascii(), contents: letter })
 }
 
+// How a caller hashes its identities.
+type Hashing = no_hash | colliding | perfect
+
+fn hash_of(row: Row, hashing: Hashing) -> u64 {
+  u64(if hashing is :colliding { row.id % 7 } else { row.id })
+}
+
+fn has_same_contents(a: Row, b: Row) -> Bool {
+  require a.id == b.id
+
+  a.contents == b.contents
+}
+
 // The callbacks index real lists, so a question about a row that doesn't exist fails the test.
-fn changes_between(before: [Row], after: [Row], view: View) -> Changes {
-  compare(
+fn changes_between(
+  before: [Row],
+  after: [Row],
+  view: View,
+  hashing: Hashing = :no_hash,
+) -> Changes {
+  if hashing is :no_hash {
+    return compare(
+      before.size,
+      after.size,
+      view,
+      (i, j) => before[i].id == after[j].id,
+      (i, j) => has_same_contents(before[i], after[j]),
+    )
+  }
+
+  compare_hashed(
     before.size,
     after.size,
     view,
+    i => hash_of(before[i], hashing),
+    j => hash_of(after[j], hashing),
     (i, j) => before[i].id == after[j].id,
-    (i, j) => {
-      expect before[i].id == after[j].id
-      before[i].contents == after[j].contents
-    },
+    (i, j) => has_same_contents(before[i], after[j]),
   )
 }
 
@@ -82,12 +109,16 @@ fn could_be_one(first: Step, second: Step) -> Bool {
 
 // Checks the rules in NOTES.md.
 fn expect_rules(before: [Row], after: [Row]) {
+  for hashing in Hashing.all { expect_rules_with(hashing, before, after) }
+}
+
+fn expect_rules_with(hashing: Hashing, before: [Row], after: [Row]) {
   view = View {
     selection: List.filled_by(before.size, i => i).filter(i => i % 3 != 1),
     top: before.size / 2,
   }
 
-  changes = changes_between(before, after, view)
+  changes = changes_between(before, after, view, hashing)
   steps = changes.steps
   screen = apply(steps, before, after)
   expect screen.map(widget => widget.row) == after

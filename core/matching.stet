@@ -15,6 +15,8 @@ pub fn Matching.new(
   old_size: Size,
   new_size: Size,
   runs: [Run],
+  old_hash: fn(Size) -> u64,
+  new_hash: fn(Size) -> u64,
   same_row: fn(Size, Size) -> Bool,
 ) -> Matching {
   var matching = Matching {
@@ -23,7 +25,7 @@ pub fn Matching.new(
   }
 
   for run in runs { matching.keep(run) }
-  matching.pair_moved_rows(same_row)
+  matching.pair_moved_rows(old_hash, new_hash, same_row)
   matching
 }
 
@@ -36,17 +38,25 @@ fn Matching.keep(edit self, run: Run) {
 }
 
 // Duplicates are paired from top to bottom, so that a block of them moves in one piece.
-fn Matching.pair_moved_rows(edit self, same_row: fn(Size, Size) -> Bool) {
-  // The top row comes last, so that taking a row out costs no more than finding it did.
-  var unpaired = List<Size>()
+fn Matching.pair_moved_rows(
+  edit self,
+  old_hash: fn(Size) -> u64,
+  new_hash: fn(Size) -> u64,
+  same_row: fn(Size, Size) -> Bool,
+) {
+  // Each hash's top row comes last, so that taking a row out costs no more than finding it did.
+  var unpaired = Map<u64, List<Size>>()
   for old_row in reverse 0..@destinations.size {
-    if @destinations[old_row] is none { unpaired.push(old_row) }
+    if @destinations[old_row] is none {
+      unpaired.get_or_insert(old_hash(old_row), []).push(old_row)
+    }
   }
 
   for new_row in 0..@origins.size {
     if @origins[new_row] is not :inserted { continue }
-    at = unpaired.find_last_where(old_row => same_row(old_row, new_row)) else continue
-    old_row = unpaired.remove(at)
+    edit candidates = unpaired.get(new_hash(new_row)) else continue
+    at = candidates.find_last_where(old_row => same_row(old_row, new_row)) else continue
+    old_row = candidates.remove(at)
     @origins[new_row] = :moved(old_row)
     @destinations[old_row] = new_row
   }

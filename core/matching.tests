@@ -1,9 +1,17 @@
 import ./model { all_words, most_in_order, rows_in_both }
 import ./search
 
+// Each letter is a row's identity.
 pub fn matching_of(before: [u8], after: [u8]) -> Matching {
   runs = search.rows_in_order(before.size, after.size, (i, j) => before[i] == after[j])
-  Matching(before.size, after.size, runs, (i, j) => before[i] == after[j])
+  Matching(
+    before.size,
+    after.size,
+    runs,
+    i => before[i],
+    j => after[j],
+    (i, j) => before[i] == after[j],
+  )
 }
 
 test "a row that's out of order is paired as moved" {

@@ -1,12 +1,8 @@
-import ./matching
-import ./search
+import ./matching { matching_of }
 
 // Each letter is a row, and a capital is the same row with other contents.
 fn steps_between(before: Str, after: Str) -> List<Step> {
-  (old_ids, new_ids) = (before.lower_ascii(), after.lower_ascii())
-  runs = search.rows_in_order(before.size, after.size, (i, j) => old_ids[i] == new_ids[j])
-  paired = matching.Matching(before.size, after.size, runs, (i, j) => old_ids[i] == new_ids[j])
-  steps_for(paired, (i, j) => before[i] == after[j])
+  steps_for(matching_of(before.lower_ascii(), after.lower_ascii()), (i, j) => before[i] == after[j])
 }
 
 fn remove(at: Size, count: Size) -> Step { :remove(Rows { at, count }) }

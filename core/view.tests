@@ -1,11 +1,6 @@
-import ./matching
-import ./search
+import ./matching { matching_of }
 
-// Each letter is a row.
-fn follow(view: View, before: Str, after: Str) -> View {
-  runs = search.rows_in_order(before.size, after.size, (i, j) => before[i] == after[j])
-  view.followed(matching.Matching(before.size, after.size, runs, (i, j) => before[i] == after[j]))
-}
+fn follow(view: View, before: Str, after: Str) -> View { view.followed(matching_of(before, after)) }
 
 fn top_after(top: Int, before: Str, after: Str) -> Int { follow(View { top }, before, after).top }
 
