@@ -44,7 +44,7 @@ export fn compare_hashed(
 ) -> Changes fails BadView {
   if view.problem(old_size) is some(problem) { fail problem }
 
-  runs = search.rows_in_order(old_size, new_size, same_row)
+  runs = search.rows_in_order(old_size, new_size, old_hash, new_hash, same_row)
   matching = Matching(old_size, new_size, runs, old_hash, new_hash, same_row)
   Changes { steps: steps_for(matching, same_contents), view: view.followed(matching) }
 }

@@ -3,7 +3,13 @@ import ./search
 
 // Each letter is a row's identity.
 pub fn matching_of(before: [u8], after: [u8]) -> Matching {
-  runs = search.rows_in_order(before.size, after.size, (i, j) => before[i] == after[j])
+  runs = search.rows_in_order(
+    before.size,
+    after.size,
+    i => before[i],
+    j => after[j],
+    (i, j) => before[i] == after[j],
+  )
   Matching(
     before.size,
     after.size,

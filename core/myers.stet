@@ -13,12 +13,16 @@ type Frontier {
 }
 
 // Finds the middle of a shortest path through a region, whose first rows and last rows must differ.
-pub fn split(region: Region, same_row: fn(Size, Size) -> Bool) -> Split {
+// Returns none if that takes more than `budget` steps, where a step adds one edit to one path.
+pub fn split(region: Region, budget: i128, same_row: fn(Size, Size) -> Bool) -> Split? {
   Region { from, to } = region
   (old_size, new_size) = (region.old_size(), region.new_size())
-  var forward = Frontier {}, backward = Frontier {}
+  var forward = Frontier {}, backward = Frontier {}, steps: i128 = 0
 
   for edits in 1..old_size + new_size {
+    if steps > budget { return none }
+    steps += min(edits / 2, min(old_size, new_size)) + 1
+
     if edits % 2 == 1 {
       forward.advance(old_size, new_size, (i, j) => same_row(from.old_row + i, from.new_row + j))
     } else {

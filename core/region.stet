@@ -22,6 +22,14 @@ pub fn Region.whole(old_size: Size, new_size: Size) -> Region {
 pub fn Region.old_size(self) -> Size { @to.old_row - @from.old_row }
 pub fn Region.new_size(self) -> Size { @to.new_row - @from.new_row }
 
+pub fn Region.contains(self, inner: Region) -> Bool {
+  @from.is_at_or_above(inner.from) and inner.to.is_at_or_above(@to)
+}
+
+pub fn Point.is_at_or_above(self, other: Point) -> Bool {
+  @old_row <= other.old_row and @new_row <= other.new_row
+}
+
 pub fn Point.down(self, rows: Size) -> Point {
   Point { old_row: @old_row + rows, new_row: @new_row + rows }
 }

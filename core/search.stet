@@ -1,7 +1,8 @@
 // Finds as many rows as possible that are in the same order in both lists.
 
+import ./hash_index { HashIndex }
 import ./myers
-import ./region { Point, Region }
+import ./region { Point, Region, Split }
 
 // Rows that follow one another in both lists.
 pub data Run { start: Point, size: Size }
@@ -10,15 +11,24 @@ pub data Run { start: Point, size: Size }
 pub fn rows_in_order(
   old_size: Size,
   new_size: Size,
+  old_hash: fn(Size) -> u64,
+  new_hash: fn(Size) -> u64,
   same_row: fn(Size, Size) -> Bool,
 ) -> List<Run> {
-  var runs = List<Run>()
-  collect(edit runs, Region.whole(old_size, new_size), same_row)
+  var runs = List<Run>(), index = HashIndex.empty()
+  collect(edit runs, Region.whole(old_size, new_size), edit index, old_hash, new_hash, same_row)
   runs
 }
 
-// Each split halves the edits, so the depth of this recursion is a logarithm of their number.
-fn collect(edit runs: List<Run>, region: Region, same_row: fn(Size, Size) -> Bool) {
+// Each split halves the edits or the new rows, so the depth of this recursion is logarithmic.
+fn collect(
+  edit runs: List<Run>,
+  region: Region,
+  edit index: HashIndex,
+  old_hash: fn(Size) -> u64,
+  new_hash: fn(Size) -> u64,
+  same_row: fn(Size, Size) -> Bool,
+) {
   decreases region.old_size() + region.new_size()
 
   head = common_head(region, same_row)
@@ -30,13 +40,39 @@ fn collect(edit runs: List<Run>, region: Region, same_row: fn(Size, Size) -> Boo
 
   if from.old_row < to.old_row
       and from.new_row < to.new_row
-      and myers.split(Region { from, to }, same_row) is :through(middle) {
+      and split(Region { from, to }, edit index, old_hash, new_hash, same_row) is :through(middle) {
     if middle == from or middle == to { panic("same_row changed its answer during the call") }
-    collect(edit runs, Region { from, to: middle }, same_row)
-    collect(edit runs, Region { from: middle, to }, same_row)
+    collect(edit runs, Region { from, to: middle }, edit index, old_hash, new_hash, same_row)
+    collect(edit runs, Region { from: middle, to }, edit index, old_hash, new_hash, same_row)
   }
 
   if tail > 0 { runs.push(Run { start: to, size: tail }) }
+}
+
+// Roughly what the hash index spends on a row or a pair, in steps of Myers' algorithm. This only
+// affects the speed.
+const index_cost = 4
+
+// Uses Myers' algorithm, until it has cost more than the hash index would. So the index is never
+// built for a few edits, and never searched if most rows share a hash, as they do in `compare`.
+fn split(
+  region: Region,
+  edit index: HashIndex,
+  old_hash: fn(Size) -> u64,
+  new_hash: fn(Size) -> u64,
+  same_row: fn(Size, Size) -> Bool,
+) -> Split {
+  is_indexed = index.covers(region)
+  row_cost = index_cost * (region.new_size() + if is_indexed { 0 } else { region.old_size() })
+  if myers.split(region, row_cost, same_row) is some(found) { return found }
+
+  if not is_indexed { index = HashIndex(region, old_hash, new_hash) }
+  pair_cost = index_cost * index.pairs(region)
+  if pair_cost > row_cost and myers.split(region, pair_cost, same_row) is some(found) {
+    return found
+  }
+
+  index.split(region, same_row)
 }
 
 fn common_head(region: Region, same_row: fn(Size, Size) -> Bool) -> Size {

@@ -2,7 +2,13 @@ import random
 import ./model { all_words, most_in_order }
 
 fn runs_of(before: [u8], after: [u8]) -> List<Run> {
-  rows_in_order(before.size, after.size, (i, j) => before[i] == after[j])
+  rows_in_order(
+    before.size,
+    after.size,
+    i => before[i],
+    j => after[j],
+    (i, j) => before[i] == after[j],
+  )
 }
 
 fn expect_longest(before: [u8], after: [u8]) {
@@ -23,10 +29,16 @@ test "the example in Myers' paper keeps four rows" {
 
 test "an unchanged list takes one question for each row" {
   var questions = 0
-  runs = rows_in_order(1000, 1000, (i, j) => {
-    questions += 1
-    i == j
-  })
+  runs = rows_in_order(
+    1000,
+    1000,
+    _ => panic("no hash is needed"),
+    _ => 0,
+    (i, j) => {
+      questions += 1
+      i == j
+    },
+  )
 
   expect runs == [Run { start: Point { old_row: 0, new_row: 0 }, size: 1000 }]
   expect questions == 1000
@@ -41,8 +53,25 @@ test "every pair of short lists keeps as many rows as possible" {
 
 test "so do longer lists, of any shape and with any share of duplicates" (seed: u64) {
   var rng = random.new(seed)
-  identities = 1 + rng.below(40)
-  before = List.filled_by(rng.below(60), _ => u8(rng.below(identities)))
-  after = List.filled_by(rng.below(60), _ => u8(rng.below(identities)))
+  identities = 1 + rng.below(256)
+  before = List.filled_by(rng.below(150), _ => u8(rng.below(identities)))
+  after = List.filled_by(rng.below(150), _ => u8(rng.below(identities)))
   expect_longest(before, after)
+}
+
+test "reversing a long list takes a few questions for each row" {
+  var questions = 0
+  runs = rows_in_order(
+    2000,
+    2000,
+    i => u64(i),
+    j => u64(1999 - j),
+    (i, j) => {
+      questions += 1
+      i == 1999 - j
+    },
+  )
+
+  expect runs.sum(run => run.size) == 1
+  expect questions < 30 * 2000
 }
