@@ -51,7 +51,7 @@ fn collect(
 
 // Roughly what the hash index spends on a row or a pair, in steps of Myers' algorithm. This only
 // affects the speed.
-const index_cost = 4
+const index_cost = 2
 
 // Uses Myers' algorithm, until it has cost more than the hash index would. So the index is never
 // built for a few edits, and never searched if most rows share a hash, as they do in `compare`.

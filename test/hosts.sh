@@ -14,3 +14,7 @@ compile() {
 
 compile tests -O1 -g -fsanitize=address,undefined -fno-sanitize-recover=all
 dist/tests
+
+compile bench -O2
+dist/bench 1000000
+dist/bench 2000 unhashed

@@ -1,0 +1,102 @@
+// Times the library on long lists that change in different ways.
+//
+//     bench ROWS [unhashed]
+//
+// It also counts the callbacks' questions, and fails if a hashed comparison asks too many. Unlike a
+// time, that count is the same on every machine.
+#include "rowdiff.h"
+
+#include <stdio.h>
+#include <stdlib.h>
+#include <string.h>
+#include <time.h>
+
+enum { MAX_QUESTIONS_PER_ROW = 100 };
+
+typedef struct { uint64_t *old, *new; int64_t size, questions; } Lists;
+
+static bool same_row(void *context, int64_t old_row, int64_t new_row) {
+  Lists *lists = context;
+  lists->questions++;
+  return lists->old[old_row] == lists->new[new_row];
+}
+
+static bool same_contents(void *context, int64_t old_row, int64_t new_row) {
+  (void)context, (void)old_row, (void)new_row;
+  return true;
+}
+
+static uint64_t id_of(void *ids, int64_t row) { return ((uint64_t *)ids)[row]; }
+
+static void swap(uint64_t *ids, int64_t a, int64_t b) {
+  uint64_t id = ids[a];
+  ids[a] = ids[b];
+  ids[b] = id;
+}
+
+static void swap_at_random(Lists *lists, int64_t times) {
+  while (times--) swap(lists->new, rand() % lists->size, rand() % lists->size);
+}
+
+static void unchanged(Lists *lists) { (void)lists; }
+static void ten_swaps(Lists *lists) { swap_at_random(lists, 10); }
+static void a_tenth_swapped(Lists *lists) { swap_at_random(lists, lists->size / 20); }
+
+static void all_replaced(Lists *lists) {
+  for (int64_t i = 0; i < lists->size; i++) lists->new[i] = ~lists->old[i];
+}
+
+static void reversed(Lists *lists) {
+  for (int64_t i = 0; i < lists->size / 2; i++) swap(lists->new, i, lists->size - 1 - i);
+}
+
+static void shuffled(Lists *lists) {
+  for (int64_t i = 1; i < lists->size; i++) swap(lists->new, i, rand() % (i + 1));
+}
+
+static void shuffled_triples(Lists *lists) {
+  for (int64_t i = 0; i < lists->size; i++) lists->old[i] = lists->new[i] = lists->old[i - i % 3];
+  shuffled(lists);
+}
+
+static bool measure(const char *name, void (*change)(Lists *), int64_t size, bool is_hashed) {
+  Lists lists = {malloc(size * sizeof(uint64_t)), malloc(size * sizeof(uint64_t)), size, 0};
+  if (!lists.old || !lists.new) abort();
+  for (int64_t i = 0; i < size; i++) lists.old[i] = lists.new[i] = i * 0x9e3779b97f4a7c15u;
+  change(&lists);
+
+  rowdiff_View view = {.top = size / 2};
+  clock_t start = clock();
+  rowdiff_ChangesOrBadView result =
+      is_hashed ? rowdiff_compare_hashed(size, size, &view, id_of, lists.old, id_of, lists.new,
+                                         same_row, &lists, same_contents, &lists)
+                : rowdiff_compare(size, size, &view, same_row, &lists, same_contents, &lists);
+  double ms = 1000.0 * (clock() - start) / CLOCKS_PER_SEC;
+  if (result.kind != rowdiff_ChangesOrBadView_ok) abort();
+
+  printf("%-18s %9.1f ms %8zu steps %9.1f questions a row\n", name, ms, result.ok.steps.size,
+         (double)lists.questions / size);
+  rowdiff_drop_Changes(&result.ok);
+  free(lists.old);
+  free(lists.new);
+  return !is_hashed || lists.questions <= MAX_QUESTIONS_PER_ROW * size;
+}
+
+int main(int argc, char **argv) {
+  int64_t size = argc > 1 ? atoll(argv[1]) : 0;
+  bool is_hashed = argc == 2;
+  if (size <= 0 || argc > 3 || (argc == 3 && strcmp(argv[2], "unhashed") != 0)) {
+    fputs("usage: bench ROWS [unhashed]\n", stderr);
+    return 2;
+  }
+
+  bool is_quick = measure("unchanged", unchanged, size, is_hashed);
+  is_quick &= measure("ten swaps", ten_swaps, size, is_hashed);
+  is_quick &= measure("a tenth swapped", a_tenth_swapped, size, is_hashed);
+  is_quick &= measure("all replaced", all_replaced, size, is_hashed);
+  is_quick &= measure("reversed", reversed, size, is_hashed);
+  is_quick &= measure("shuffled", shuffled, size, is_hashed);
+  is_quick &= measure("shuffled triples", shuffled_triples, size, is_hashed);
+  if (!is_quick) fputs("A comparison asked too many questions.\n", stderr);
+  return !is_quick;
+}
