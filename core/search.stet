@@ -7,6 +7,24 @@ import ./region { Point, Region, Split }
 // Rows that follow one another in both lists.
 pub data Run { start: Point, size: Size }
 
+pub spec fn Run.ends_by(self, point: Point) -> Bool {
+  @start.old_row + @size <= point.old_row and @start.new_row + @size <= point.new_row
+}
+
+// The runs go down both lists, as far as `end` at most. The claims keep this apart from `matches`,
+// because it holds even for a callback that changes its answers.
+pub spec fn are_in_order(runs: [Run], end: Point) -> Bool {
+  (every run in runs { run.ends_by(end) })
+    and every k in 1..runs.size { runs[k - 1].ends_by(runs[k].start) }
+}
+
+pub spec fn Run.matches(self, same_row: fn(Size, Size) -> Bool) -> Bool {
+  every j in @start.new_row..@start.new_row + @size {
+    i = j - @start.new_row + @start.old_row
+    i <= 1 << 56 and j <= 1 << 56 and same_row(i, j)
+  }
+}
+
 // Returns a longest common subsequence of the two lists, from top to bottom.
 pub fn rows_in_order(
   old_size: Size,
@@ -15,12 +33,15 @@ pub fn rows_in_order(
   new_hash: fn(Size) -> u64,
   same_row: fn(Size, Size) -> Bool,
 ) -> List<Run> {
+  claim are_in_order(result, Point { old_row: old_size, new_row: new_size })
+  claim every run in result { run.matches(same_row) }
+
   var runs = List<Run>(), index = HashIndex.empty()
   collect(edit runs, Region.whole(old_size, new_size), edit index, old_hash, new_hash, same_row)
   runs
 }
 
-// Each split halves the edits or the new rows, so the depth of this recursion is logarithmic.
+// Adds the runs of one region, which lies below those that were found so far.
 fn collect(
   edit runs: List<Run>,
   region: Region,
@@ -30,6 +51,10 @@ fn collect(
   same_row: fn(Size, Size) -> Bool,
 ) {
   decreases region.old_size() + region.new_size()
+  claim if are_in_order(old runs, region.from) { are_in_order(runs, region.to) }
+  claim if every run in old runs { run.matches(same_row) } {
+    every run in runs { run.matches(same_row) }
+  }
 
   head = common_head(region, same_row)
   from = region.from.down(head)
@@ -42,8 +67,11 @@ fn collect(
       and from.new_row < to.new_row
       and split(Region { from, to }, edit index, old_hash, new_hash, same_row) is :through(middle) {
     if middle == from or middle == to { panic("same_row changed its answer during the call") }
-    collect(edit runs, Region { from, to: middle }, edit index, old_hash, new_hash, same_row)
-    collect(edit runs, Region { from: middle, to }, edit index, old_hash, new_hash, same_row)
+    (above, below) = (Region { from, to: middle }, Region { from: middle, to })
+
+    // allow(deep-input): each split halves the edits or the new rows, so the depth is logarithmic.
+    collect(edit runs, above, edit index, old_hash, new_hash, same_row)
+    collect(edit runs, below, edit index, old_hash, new_hash, same_row)
   }
 
   if tail > 0 { runs.push(Run { start: to, size: tail }) }
@@ -76,6 +104,9 @@ fn split(
 }
 
 fn common_head(region: Region, same_row: fn(Size, Size) -> Bool) -> Size {
+  claim result <= min(region.old_size(), region.new_size())
+  claim Run { start: region.from, size: result }.matches(same_row)
+
   room = min(region.old_size(), region.new_size())
   var size: Size = 0
   while size < room and same_row(region.from.old_row + size, region.from.new_row + size) {
@@ -86,6 +117,9 @@ fn common_head(region: Region, same_row: fn(Size, Size) -> Bool) -> Size {
 }
 
 fn common_tail(region: Region, same_row: fn(Size, Size) -> Bool) -> Size {
+  claim result <= min(region.old_size(), region.new_size())
+  claim Run { start: region.to.up(result), size: result }.matches(same_row)
+
   room = min(region.old_size(), region.new_size())
   var size: Size = 0
   while size < room and same_row(region.to.old_row - 1 - size, region.to.new_row - 1 - size) {
