@@ -1,13 +1,56 @@
 // Decides which old row each new row is.
 
-import ./search { Run }
+import ./region { Point }
+import ./search { Run, are_in_order }
 
 // Where a row of the new list comes from, with its index in the old list.
 pub type Origin = inserted | stayed(Size) | moved(Size)
 
+pub fn Origin.old_row(self) -> Size? {
+  match self {
+    :inserted => none
+    :stayed(row) | :moved(row) => row
+  }
+}
+
 pub type Matching {
   pub readonly origins: List<Origin>,      // For each new row.
   pub readonly destinations: List<Size?>,  // For each old row, its new index unless it's removed.
+}
+  // The two lists describe the same pairs, so no row is in two of them.
+  claim every j, origin in @origins {
+    if origin.old_row() is some(i) { i < @destinations.size and @destinations[i] == j }
+  }
+  claim every i, destination in @destinations {
+    if destination is some(j) { j < @origins.size and @origins[j].old_row() == i }
+  }
+  // The rows that stayed are in the same order in both lists.
+  claim every j in 0..@origins.size {
+    every k in 0..j {
+      if @origins[k] is :stayed(above) and @origins[j] is :stayed(below) { above < below }
+    }
+  }
+
+pub spec fn Matching.pairs_only(self, same_row: fn(Size, Size) -> Bool) -> Bool {
+  every j, origin in @origins {
+    if origin.old_row() is some(i) { same_row(i, j) }
+  }
+}
+
+// No removed row is the same as an inserted one, unless their hashes hide that.
+pub spec fn Matching.pairs_all(
+  self,
+  old_hash: fn(Size) -> u64,
+  new_hash: fn(Size) -> u64,
+  same_row: fn(Size, Size) -> Bool,
+) -> Bool {
+  every j, origin in @origins {
+    every i, destination in @destinations {
+      if origin is :inserted and destination is none and old_hash(i) == new_hash(j) {
+        not same_row(i, j)
+      }
+    }
+  }
 }
 
 // Pairs the rows that stayed in order, and then as many of the others as share an identity.
@@ -19,22 +62,45 @@ pub fn Matching.new(
   new_hash: fn(Size) -> u64,
   same_row: fn(Size, Size) -> Bool,
 ) -> Matching {
+  proved require are_in_order(runs, Point { old_row: old_size, new_row: new_size })
+  claim result.destinations.size == old_size and result.origins.size == new_size
+  claim if every run in runs { run.matches(same_row) } { result.pairs_only(same_row) }
+  claim result.pairs_all(old_hash, new_hash, same_row)
+
   var matching = Matching {
     origins: List.filled(new_size, Origin.inserted),
     destinations: List<Size?>.filled(old_size, none),
   }
 
-  for run in runs { matching.keep(run) }
+  for k, run in runs {
+    invariant matching.destinations.size == old_size and matching.origins.size == new_size
+    invariant if every each in runs { each.matches(same_row) } { matching.pairs_only(same_row) }
+    invariant if k < runs.size { matching.is_above(runs[k].start) }
+
+    for offset in 0..run.size {
+      invariant matching.destinations.size == old_size and matching.origins.size == new_size
+      invariant if every each in runs { each.matches(same_row) } { matching.pairs_only(same_row) }
+      invariant matching.is_above(run.start.down(offset))
+
+      matching.keep(run.start.down(offset))
+    }
+  }
+
   matching.pair_moved_rows(old_hash, new_hash, same_row)
   matching
 }
 
-fn Matching.keep(edit self, run: Run) {
-  for offset in 0..run.size {
-    row = run.start.down(offset)
-    @origins[row.new_row] = :stayed(row.old_row)
-    @destinations[row.old_row] = row.new_row
+spec fn Matching.is_above(self, point: Point) -> Bool {
+  every j, origin in @origins {
+    if origin.old_row() is some(i) { i < point.old_row and j < point.new_row }
   }
+}
+
+fn Matching.keep(edit self, row: Point) {
+  proved require @is_above(row)
+
+  @origins[row.new_row] = :stayed(row.old_row)
+  @destinations[row.old_row] = row.new_row
 }
 
 // Duplicates are paired from top to bottom, so that a block of them moves in one piece.
@@ -44,20 +110,79 @@ fn Matching.pair_moved_rows(
   new_hash: fn(Size) -> u64,
   same_row: fn(Size, Size) -> Bool,
 ) {
-  // Each hash's top row comes last, so that taking a row out costs no more than finding it did.
-  var unpaired = Map<u64, List<Size>>()
-  for old_row in reverse 0..@destinations.size {
-    if @destinations[old_row] is none {
-      unpaired.get_or_insert(old_hash(old_row), []).push(old_row)
-    }
-  }
+  claim @destinations.size == old @destinations.size and @origins.size == old @origins.size
+  claim if (old self).pairs_only(same_row) { @pairs_only(same_row) }
+  claim @pairs_all(old_hash, new_hash, same_row)
 
+  var unpaired = @unpaired_by(old_hash)
   for new_row in 0..@origins.size {
+    invariant @destinations.size == old @destinations.size and @origins.size == old @origins.size
+    invariant if (old self).pairs_only(same_row) { @pairs_only(same_row) }
+    invariant has_only_unpaired(unpaired, @destinations, 0)
+    invariant has_all_unpaired(unpaired, @destinations, 0, old_hash)
+    invariant every j in 0..new_row {
+      every i, destination in @destinations {
+        if @origins[j] is :inserted and destination is none and old_hash(i) == new_hash(j) {
+          not same_row(i, j)
+        }
+      }
+    }
+
     if @origins[new_row] is not :inserted { continue }
     edit candidates = unpaired.get(new_hash(new_row)) else continue
     at = candidates.find_last_where(old_row => same_row(old_row, new_row)) else continue
     old_row = candidates.remove(at)
     @origins[new_row] = :moved(old_row)
     @destinations[old_row] = new_row
+  }
+}
+
+// Each hash's top row comes last, so that taking a row out costs no more than finding it did.
+fn Matching.unpaired_by(self, old_hash: fn(Size) -> u64) -> Map<u64, List<Size>> {
+  claim has_only_unpaired(result, @destinations, 0)
+  claim has_all_unpaired(result, @destinations, 0, old_hash)
+
+  var unpaired = Map<u64, List<Size>>()
+  for old_row in reverse 0..@destinations.size {
+    invariant has_only_unpaired(unpaired, @destinations, old_row)
+    invariant has_all_unpaired(unpaired, @destinations, old_row, old_hash)
+
+    if @destinations[old_row] is none {
+      unpaired.get_or_insert(old_hash(old_row), []).push(old_row)
+    }
+  }
+
+  unpaired
+}
+
+// The map only has unpaired old rows from `start` on, and has none of them twice.
+spec fn has_only_unpaired(
+  unpaired: Map<u64, List<Size>>,
+  destinations: [Size?],
+  start: Size,
+) -> Bool {
+  every hash, rows in unpaired {
+    every k, i in rows {
+      start <= i < destinations.size
+        and destinations[i] is none
+        and (every earlier in 0..k { rows[earlier] > i })
+        and every other_hash, others in unpaired {
+          other_hash == hash or every other in others { other != i }
+        }
+    }
+  }
+}
+
+// The map has each unpaired old row from `start` on, under its hash.
+spec fn has_all_unpaired(
+  unpaired: Map<u64, List<Size>>,
+  destinations: [Size?],
+  start: Size,
+  old_hash: fn(Size) -> u64,
+) -> Bool {
+  every i in start..destinations.size {
+    if i <= 1 << 56 and destinations[i] is none {
+      unpaired.get(old_hash(i)) is some(rows) and rows.has(i)
+    }
   }
 }
