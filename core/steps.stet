@@ -1,7 +1,10 @@
 // Turns a matching into steps that a screen can apply one after another.
 
-import ./matching { Matching }
+import ./matching { Matching, Origin }
+import ./screen { Cell, applied, new_rows, old_rows, replayed }
 import ./totals { Totals }
+
+part lemmas/steps
 
 // The `count` rows that begin at index `at`. There's always at least one.
 pub data Rows { at: Size, count: Size }
@@ -20,30 +23,128 @@ pub type Step =
   // Gives rows their new contents. `at` is also their index in the new list.
   | refresh(Rows)
 
+spec fn Rows.end(self) -> Int { @at + @count }
+
+// What the screen should show at a row of the new list.
+pub spec fn final_cell(
+  origin: Origin,
+  new_row: Size,
+  same_contents: fn(Size, Size) -> Bool,
+) -> Cell {
+  old_row = origin.old_row() else return :inserted(new_row)
+  if same_contents(old_row, new_row) { :kept(old_row) } else { :refreshed(old_row, new_row) }
+}
+
 // The order of the four kinds is what lets a caller use `at` as an index into its own two lists.
 pub fn steps_for(matching: Matching, same_contents: fn(Size, Size) -> Bool) -> List<Step> {
+  claim replayed(matching.destinations.size, result) is some(cells)
+    and cells.size == matching.origins.size
+    and every j, origin in matching.origins { cells[j] == final_cell(origin, j, same_contents) }
+
+  var steps = removals(matching.destinations)
+  add_moves(edit steps, matching)
+  add_insertions(edit steps, matching)
+  add_refreshes(edit steps, matching, same_contents)
+  steps
+}
+
+fn removals(destinations: [Size?]) -> List<Step> {
+  claim replayed(destinations.size, result) == survivors(destinations, 0, destinations.size)
+
+  removed = stretches(destinations.size, row => destinations[row] is none)
   var steps = List<Step>()
+  for k, rows in reverse removed {
+    invariant replayed(destinations.size, steps)
+      == removed_from(destinations, gap_end(removed, k, destinations.size))
 
-  removed = stretches(matching.destinations.size, row => matching.destinations[row] is none)
-  for rows in reverse removed { steps.push(:remove(rows)) }
+    proof removal_skips(destinations, rows.end(), gap_end(removed, k + 1, destinations.size))
+    proof removal_applies(destinations, rows)
+    steps.push(:remove(rows))
+  }
 
-  for move in moves(matching) { steps.push(:move(move)) }
+  proof removal_skips(destinations, 0, gap_end(removed, 0, destinations.size))
+  steps
+}
 
-  inserted = stretches(matching.origins.size, row => matching.origins[row] is :inserted)
-  for rows in inserted { steps.push(:insert(rows)) }
+fn add_insertions(edit steps: List<Step>, matching: Matching) {
+  spec old_size = matching.destinations.size
+  proved require replayed(old_size, steps) == sources(matching.origins, 0, matching.origins.size)
+  claim replayed(old_size, steps) == placed(matching.origins, matching.origins.size)
 
-  changed = stretches(matching.origins.size, row => {
-    matching.origins[row] is :stayed(old_row) | :moved(old_row) and not same_contents(old_row, row)
+  origins = matching.origins
+  inserted = stretches(origins.size, row => origins[row] is :inserted)
+  for k, rows in inserted {
+    invariant replayed(old_size, steps) == inserted_to(origins, gap_start(inserted, k))
+
+    proof insertion_skips(origins, gap_start(inserted, k), rows.at)
+    proof insertion_applies(origins, rows)
+    steps.push(:insert(rows))
+  }
+
+  proof insertion_skips(origins, gap_start(inserted, inserted.size), origins.size)
+}
+
+fn add_refreshes(
+  edit steps: List<Step>,
+  matching: Matching,
+  same_contents: fn(Size, Size) -> Bool,
+) {
+  spec old_size = matching.destinations.size
+  proved require replayed(old_size, steps) == placed(matching.origins, matching.origins.size)
+  claim replayed(old_size, steps) is some(cells)
+    and cells.size == matching.origins.size
+    and every j, origin in matching.origins { cells[j] == final_cell(origin, j, same_contents) }
+
+  origins = matching.origins
+  changed = stretches(origins.size, row => {
+    origins[row].old_row() is some(old_row) and not same_contents(old_row, row)
   })
 
-  for rows in changed { steps.push(:refresh(rows)) }
-  steps
+  for k, rows in changed {
+    invariant replayed(old_size, steps) is some(cells)
+      and cells.size == origins.size
+      and every j, origin in origins {
+        cells[j]
+          == if j < gap_start(changed, k) {
+            final_cell(origin, j, same_contents)
+          } else {
+            placed(origins, origins.size)[j]
+          }
+      }
+
+    steps.push(:refresh(rows))
+  }
+}
+
+// The rows between stretch `k` and the one above it, or an end of the list.
+spec fn gap_start(found: [Rows], k: Int) -> Int {
+  if 0 < k <= found.size { found[k - 1].end() } else { 0 }
+}
+
+spec fn gap_end(found: [Rows], k: Int, size: Int) -> Int {
+  if 0 <= k < found.size { found[k].at } else { size }
+}
+
+// The stretches are in order, and have all of the chosen rows above `size`, and no others.
+spec fn are_stretches(found: [Rows], size: Size, is_chosen: fn(Size) -> Bool) -> Bool {
+  (every rows in found {
+    rows.count > 0 and rows.end() <= size and every row in rows.at..rows.end() { is_chosen(row) }
+  })
+    and every k in 0..=found.size {
+      gap_start(found, k) <= gap_end(found, k, size)
+        and every row in gap_start(found, k)..gap_end(found, k, size) { not is_chosen(row) }
+    }
 }
 
 // Groups the chosen rows of a list with their chosen neighbors, from top to bottom.
 fn stretches(size: Size, is_chosen: fn(Size) -> Bool) -> List<Rows> {
+  claim are_stretches(result, size, is_chosen)
+
   var found = List<Rows>(), start: Size = 0
   for row in 0..size {
+    invariant start <= row and are_stretches(found, start, is_chosen)
+    invariant every above in start..row { is_chosen(above) }
+
     if is_chosen(row) { continue }
     if start < row { found.push(Rows { at: start, count: row - start }) }
     start = row + 1
@@ -60,38 +161,104 @@ fn stretches(size: Size, is_chosen: fn(Size) -> Bool) -> List<Rows> {
 // holding old row i. Going down the new list, each row that moves leaves its own slot and joins the
 // end of the slot of the last row that stayed. A row's index is then the number of rows ahead of
 // it.
-fn moves(matching: Matching) -> List<Move> {
-  var found = List<Move>()
-  if not matching.origins.any(origin => origin is :moved(_)) { return found }
+fn add_moves(edit steps: List<Step>, matching: Matching) {
+  spec old_size = matching.destinations.size
+  proved require replayed(old_size, steps) == survivors(matching.destinations, 0, old_size)
+  claim replayed(old_size, steps) == sources(matching.origins, 0, matching.origins.size)
 
-  var slot_sizes = Totals(List.filled_by(matching.destinations.size + 1, slot => {
-    Int(slot > 0 and matching.destinations[slot - 1] is not none)
-  }))
+  (origins, destinations) = (matching.origins, matching.destinations)
+  if not origins.any(origin => origin is :moved(_)) {
+    proof same_order(matching)
+    return
+  }
 
-  var anchor: Size = 0
-  for origin in matching.origins {
+  var slot_sizes = first_slot_sizes(destinations), anchor: Size = 0
+
+  // What's in each slot, and which of those rows have had their turn.
+  spec var slots = first_slots(destinations)
+  spec var settled = range_list(0, old_size + 1).map(_ => List<Cell>())
+  proof first_slots_survive(destinations, old_size)
+  proof joined_empty(settled, 0, old_size + 1)
+
+  for new_row, origin in origins {
+    invariant slots.size == old_size + 1
+      and settled.size == old_size + 1
+      and counts_slots(slot_sizes, slots)
+    invariant replayed(old_size, steps) == joined(slots, 0, slots.size)
+    invariant joined(settled, 0, settled.size) == sources(origins, 0, new_row)
+    invariant every k in 0..slots.size {
+      if is_waiting(destinations, k, new_row) {
+        slots[k] == [Cell.kept(k - 1)] and settled[k].size == 0
+      } else {
+        slots[k] == settled[k]
+      }
+    }
+
+    invariant anchor <= old_size and every k in anchor + 1..settled.size { settled[k].size == 0 }
+    invariant anchor == 0
+      or (destinations[anchor - 1] is some(j) and j < new_row and origins[j] is :stayed(_))
+
     match origin {
       :inserted => {}
-      :stayed(old_row) => anchor = old_row + 1
+      :stayed(old_row) => {
+        prove anchor <= old_row
+        anchor = old_row + 1
+        proof settles_last(settled, anchor, :kept(old_row))
+        spec settled = settled.with_item_at(anchor, settled[anchor] + [Cell.kept(old_row)])
+      }
       :moved(old_row) => {
+        spec cell = Cell.kept(old_row)
+        spec rest = slots.with_item_at(old_row + 1, [])
+        prove is_waiting(destinations, old_row + 1, new_row)
+          and not is_waiting(destinations, anchor, new_row)
         from = slot_sizes.below(old_row + 1)
         slot_sizes.add(old_row + 1, -1)
+        prove counts_slots(slot_sizes, rest) by { sizes_change(slots, old_row + 1, []) }
         to = slot_sizes.below(anchor + 1)
         slot_sizes.add(anchor, 1)
-        add_move(edit found, from, to)
+        move = Move { from, to, count: 1 }
+        proof sizes_change(rest, anchor, slots[anchor] + [cell])
+        proof slot_move_applies(slots, old_row + 1, anchor, cell, move)
+        add_move(edit steps, move, proof_only(old_size))
+        proof settles_last(settled, anchor, cell)
+        spec slots = rest.with_item_at(anchor, slots[anchor] + [cell])
+        spec settled = settled.with_item_at(anchor, settled[anchor] + [cell])
       }
     }
   }
 
-  found
+  proof joined_same(slots, settled, 0, slots.size)
 }
 
-// Adds the move of one row, as part of the last move if that can take it along.
-fn add_move(edit found: List<Move>, from: Size, to: Size) {
-  if found.last() is some(last) and last.extended(from, to) is some(longer) {
-    found[found.size - 1] = longer
+fn first_slot_sizes(destinations: [Size?]) -> Totals {
+  claim counts_slots(result, first_slots(destinations))
+
+  sizes = List.filled_by(
+    destinations.size + 1,
+    slot => Int(slot > 0 and destinations[slot - 1] is not none),
+  )
+  prove every k in 0..=sizes.size {
+    sizes[..k].sum() == joined(first_slots(destinations), 0, k).size
+  } by {
+    sizes_add_up(first_slots(destinations), sizes, k)
+  }
+
+  Totals(sizes)
+}
+
+// Adds the move of one row, as part of the last step if that can take it along.
+fn add_move(edit steps: List<Step>, move: Move, old_size: ProofOnly<Size>) {
+  proved require move.count == 1
+  claim if replayed(old_size, old steps) is some(cells)
+      and applied(cells, :move(move)) is some(after) {
+    replayed(old_size, steps) == after
+  }
+
+  if steps.last() is some(:move(last)) and last.extended(move.from, move.to) is some(longer) {
+    proof extended_applies(replayed(old_size, steps[..steps.size - 1]) else [], last, move, longer)
+    steps[steps.size - 1] = :move(longer)
   } else {
-    found.push(Move { from, to, count: 1 })
+    steps.push(:move(move))
   }
 }
 

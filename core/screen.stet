@@ -1,0 +1,65 @@
+// What steps mean. This is a screen that applies them one after another, for the claims to speak
+// of. None of it is built into the library.
+
+import ./steps { Move, Step }
+
+// A row on the screen. `old_row` is where it was in the old list, and `new_row` is the row of the
+// new list whose contents it was given.
+pub spec type Cell =
+  | kept(old_row: Int)
+  | refreshed(old_row: Int, new_row: Int)
+  | inserted(new_row: Int)
+
+pub spec fn old_rows(from: Int, to: Int) -> List<Cell> {
+  range_list(from, to).map(i => Cell.kept(i))
+}
+
+pub spec fn new_rows(from: Int, to: Int) -> List<Cell> {
+  range_list(from, to).map(j => Cell.inserted(j))
+}
+
+// The screen after these steps, or none if any of them is empty or reaches outside the list.
+pub spec fn replayed(old_size: Int, steps: [Step]) -> List<Cell>? {
+  last = steps.last() else return old_rows(0, old_size)
+  applied(try replayed(old_size, steps[..steps.size - 1]), last)
+}
+
+pub spec fn applied(cells: [Cell], step: Step) -> List<Cell>? {
+  match step {
+    :remove(rows) => {
+      if not fits(cells, rows.at, rows.count) { return none }
+      cells[..rows.at] + cells[rows.at + rows.count..]
+    }
+    :move(move) => {
+      if not fits(cells, move.from, move.count) or not fits(cells, move.to, move.count) {
+        return none
+      }
+
+      rest = cells[..move.from] + cells[move.from + move.count..]
+      rest[..move.to] + cells[move.from..move.from + move.count] + rest[move.to..]
+    }
+    :insert(rows) => {
+      if rows.count == 0 or rows.at > cells.size { return none }
+      cells[..rows.at] + new_rows(rows.at, rows.at + rows.count) + cells[rows.at..]
+    }
+    :refresh(rows) => {
+      if not fits(cells, rows.at, rows.count) { return none }
+      range_list(0, cells.size).map(j => if rows.at <= j < rows.at + rows.count {
+        refreshed(cells[j], j)
+      } else {
+        cells[j]
+      })
+    }
+  }
+}
+
+spec fn fits(cells: [Cell], at: Int, count: Int) -> Bool {
+  count > 0 and 0 <= at <= cells.size - count
+}
+
+pub spec fn refreshed(cell: Cell, new_row: Int) -> Cell {
+  match cell {
+    :kept(old_row) | :refreshed(old_row, _) => :refreshed(old_row, new_row)
+    :inserted(_) => :inserted(new_row)
+  }
+}
