@@ -1,6 +1,8 @@
 // Compares two versions of a list, and gives the steps that turn the old one into the new one.
 
 import ./core/matching { Matching }
+import ./core/promises { hashes_agree, is_view_of, keeps_place, reinserts_nothing, shows_new_list }
+import ./core/screen { replayed }
 import ./core/search
 import ./core/steps { Step, steps_for }
 import ./core/view { BadView, View }
@@ -25,6 +27,19 @@ export fn compare(
   same_row: fn(Size, Size) -> Bool,
   same_contents: fn(Size, Size) -> Bool,
 ) -> Changes fails BadView {
+  claim succeeds == is_view_of(view, old_size)
+  claim if succeeds { is_view_of(result.view, new_size) }
+  claim if succeeds {
+    replayed(old_size, result.steps) is some(screen)
+      and shows_new_list(screen, new_size, same_row, same_contents)
+      and keeps_place(screen, view, result.view)
+  }
+
+  claim if succeeds {
+    replayed(old_size, result.steps) is some(screen)
+      and reinserts_nothing(screen, old_size, new_size, same_row)
+  }
+
   compare_hashed(old_size, new_size, view, _ => 0, _ => 0, same_row, same_contents)
 }
 
@@ -42,6 +57,19 @@ export fn compare_hashed(
   same_row: fn(Size, Size) -> Bool,
   same_contents: fn(Size, Size) -> Bool,
 ) -> Changes fails BadView {
+  claim succeeds == is_view_of(view, old_size)
+  claim if succeeds { is_view_of(result.view, new_size) }
+  claim if succeeds {
+    replayed(old_size, result.steps) is some(screen)
+      and shows_new_list(screen, new_size, same_row, same_contents)
+      and keeps_place(screen, view, result.view)
+  }
+
+  claim if succeeds and hashes_agree(old_size, new_size, old_hash, new_hash, same_row) {
+    replayed(old_size, result.steps) is some(screen)
+      and reinserts_nothing(screen, old_size, new_size, same_row)
+  }
+
   if view.problem(old_size) is some(problem) { fail problem }
 
   runs = search.rows_in_order(old_size, new_size, old_hash, new_hash, same_row)

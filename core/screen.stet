@@ -63,3 +63,7 @@ pub spec fn refreshed(cell: Cell, new_row: Int) -> Cell {
     :inserted(_) => :inserted(new_row)
   }
 }
+
+pub spec fn Cell.was(self, old_row: Int) -> Bool {
+  self is :kept(row) | :refreshed(row, _) and row == old_row
+}

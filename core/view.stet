@@ -31,6 +31,15 @@ pub fn View.problem(self, size: Size) -> BadView? {
 
 // A removed row passes its selection to nobody, since the user's next key might delete that row.
 pub fn View.followed(self, matching: Matching) -> View {
+  claim every j: Int {
+    result.selection.has(j) == any i in @selection {
+      matching.destinations.get(i) is some(some(new_row)) and new_row == j
+    }
+  }
+
+  claim if matching.destinations.get(@top) is some(some(new_row)) { result.top == new_row }
+  claim 0 <= result.top < max(matching.origins.size, 1)
+
   var selection = List<Int>()
   for row in @selection {
     if matching.destinations[row] is some(new_row) { selection.push(new_row) }

@@ -1,0 +1,71 @@
+// The terms of the claims on `compare` and `compare_hashed`. They only speak of the screen that the
+// steps lead to and of the callbacks' answers, and not of how the library found the steps.
+
+import ./screen { Cell }
+import ./view { View }
+
+// The screen is the new list. An old row only stands for a new one with its identity, and it was
+// refreshed, from that row, exactly if their contents differ.
+pub spec fn shows_new_list(
+  cells: [Cell],
+  new_size: Size,
+  same_row: fn(Size, Size) -> Bool,
+  same_contents: fn(Size, Size) -> Bool,
+) -> Bool {
+  cells.size == new_size and every j in 0..new_size {
+    match cells[j] {
+      :kept(i) => is_index(i) and same_row(i, j) and same_contents(i, j)
+      :refreshed(i, source) =>
+        is_index(i) and same_row(i, j) and not same_contents(i, j) and source == j
+      :inserted(source) => source == j
+    }
+  }
+}
+
+spec fn is_index(row: Int) -> Bool { 0 <= row < 1 << 56 }
+
+pub spec fn is_removed(cells: [Cell], old_row: Int) -> Bool {
+  every cell in cells { not cell.was(old_row) }
+}
+
+// No row that was removed has the identity of one that was inserted.
+pub spec fn reinserts_nothing(
+  cells: [Cell],
+  old_size: Size,
+  new_size: Size,
+  same_row: fn(Size, Size) -> Bool,
+) -> Bool {
+  every i in 0..old_size {
+    every j in 0..min(new_size, cells.size) {
+      if is_removed(cells, i) and cells[j] is :inserted(_) { not same_row(i, j) }
+    }
+  }
+}
+
+// Rows with the same identity have the same hash.
+pub spec fn hashes_agree(
+  old_size: Size,
+  new_size: Size,
+  old_hash: fn(Size) -> u64,
+  new_hash: fn(Size) -> u64,
+  same_row: fn(Size, Size) -> Bool,
+) -> Bool {
+  every i in 0..old_size {
+    every j in 0..new_size {
+      if same_row(i, j) { old_hash(i) == new_hash(j) }
+    }
+  }
+}
+
+pub spec fn is_view_of(view: View, size: Size) -> Bool {
+  (every row in view.selection { 0 <= row < size }) and 0 <= view.top < max(size, 1)
+}
+
+// A row on the screen is selected exactly if it was before, and the top row is on top if it's
+// there.
+pub spec fn keeps_place(cells: [Cell], before: View, after: View) -> Bool {
+  every j, cell in cells {
+    after.selection.has(j) == (any i in before.selection { cell.was(i) })
+      and if cell.was(before.top) { after.top == j } else { true }
+  }
+}
