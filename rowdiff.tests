@@ -189,3 +189,27 @@ test "a view that's outside the old list is refused" {
   expect changes_between(before, after, View { selection: [2] }) fails :selection_outside(2)
   expect changes_between(before, after, View { top: 2 }) fails :top_outside(2)
 }
+
+test "hashes that don't agree cost rows their place, but still lead to the new list" (seed: u64) {
+  var rng = random.new(seed)
+  before = List.filled_by(rng.below(100), i => Row { id: i, contents: 0 })
+  after = edited(edit rng, before, 200)
+  changes = compare_hashed(
+    before.size,
+    after.size,
+    View {},
+    i => u64(i),
+    j => u64(j),
+    (i, j) => before[i].id == after[j].id,
+    (i, j) => has_same_contents(before[i], after[j]),
+  )
+  expect apply(changes.steps, before, after).map(widget => widget.row) == after
+}
+
+test "the rules hold for a list that's sorted another way, with some duplicates" {
+  var rng = random.new(1)
+  before = List.filled_by(600, i => Row { id: if i % 10 == 0 { 0 } else { i }, contents: 0 })
+  var after = copy before
+  rng.shuffle(edit after)
+  expect_rules(before, after)
+}

@@ -31,6 +31,13 @@ static bool same_contents(void *context, int64_t old_row, int64_t new_row) {
   return lists->old.rows[old_row].contents == lists->new.rows[new_row].contents;
 }
 
+// Only a few bits, so that different rows often share a hash.
+static uint64_t hash_of(void *context, int64_t row) {
+  const List *list = context;
+  CHECK(0 <= row && row < list->size);
+  return (uint64_t)list->rows[row].id << 57;
+}
+
 static void take_out(List *list, int64_t at, int64_t count, Row *taken) {
   CHECK(at >= 0 && count > 0 && at + count <= list->size);
   memcpy(taken, list->rows + at, count * sizeof(Row));
@@ -75,6 +82,13 @@ static void check_steps(const Lists *lists, rowdiff_StepList steps) {
   CHECK(memcmp(screen.rows, lists->new.rows, screen.size * sizeof(Row)) == 0);
 }
 
+static int64_t rows_moved(rowdiff_StepList steps) {
+  int64_t total = 0;
+  for (size_t i = 0; i < steps.size; i++)
+    if (steps.data[i].kind == rowdiff_Step_move) total += steps.data[i].move.count;
+  return total;
+}
+
 static List random_list(int identities) {
   List list = {.size = rand() % (MAX_ROWS + 1)};
   for (int64_t i = 0; i < list.size; i++) list.rows[i] = (Row){rand() % identities, rand() % 2};
@@ -93,7 +107,16 @@ static void test_random_lists(void) {
     rowdiff_ChangesOrBadView result = compare(&lists, &(rowdiff_View){0});
     CHECK(result.kind == rowdiff_ChangesOrBadView_ok);
     check_steps(&lists, result.ok.steps);
+
+    rowdiff_ChangesOrBadView hashed = rowdiff_compare_hashed(
+        lists.old.size, lists.new.size, &(rowdiff_View){0}, hash_of, &lists.old, hash_of, &lists.new,
+        same_row, &lists, same_contents, &lists);
+    CHECK(hashed.kind == rowdiff_ChangesOrBadView_ok);
+    check_steps(&lists, hashed.ok.steps);
+    CHECK(rows_moved(hashed.ok.steps) == rows_moved(result.ok.steps));
+
     rowdiff_drop_Changes(&result.ok);
+    rowdiff_drop_Changes(&hashed.ok);
   }
 }
 
@@ -133,10 +156,25 @@ static void test_a_call_that_stops_can_be_survived(void) {
   CHECK(try_compare(&small, &(Lists){.old.size = MAX_ROWS}) == rowdiff_OUT_OF_MEMORY);
 }
 
+static bool no_twice_then_yes(void *questions, int64_t old_row, int64_t new_row) {
+  (void)old_row, (void)new_row;
+  return ++*(int *)questions > 2;
+}
+
+static void test_a_callback_that_contradicts_itself_is_named(void) {
+  rowdiff_Heap heap = {0};
+  rowdiff_View view = {0};
+  int questions = 0;
+  CHECK(rowdiff_TRY(&heap, rowdiff_compare(3, 2, &view, no_twice_then_yes, &questions,
+                                           no_twice_then_yes, &questions)) == rowdiff_PANICKED);
+  CHECK(strstr(rowdiff_stopped(), "same_row changed its answer"));
+}
+
 int main(void) {
   srand(1);
   test_random_lists();
   test_the_view_is_followed_or_refused();
   test_a_call_that_stops_can_be_survived();
+  test_a_callback_that_contradicts_itself_is_named();
   puts("The C tests passed.");
 }
