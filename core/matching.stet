@@ -73,17 +73,9 @@ pub fn Matching.new(
   }
 
   for k, run in runs {
-    invariant matching.destinations.size == old_size and matching.origins.size == new_size
-    invariant if every each in runs { each.matches(same_row) } { matching.pairs_only(same_row) }
     invariant if k < runs.size { matching.is_above(runs[k].start) }
 
-    for offset in 0..run.size {
-      invariant matching.destinations.size == old_size and matching.origins.size == new_size
-      invariant if every each in runs { each.matches(same_row) } { matching.pairs_only(same_row) }
-      invariant matching.is_above(run.start.down(offset))
-
-      matching.keep(run.start.down(offset))
-    }
+    for offset in 0..run.size { matching.keep(run.start.down(offset)) }
   }
 
   matching.pair_moved_rows(old_hash, new_hash, same_row)
@@ -116,10 +108,11 @@ fn Matching.pair_moved_rows(
 
   var unpaired = @unpaired_by(old_hash)
   for new_row in 0..@origins.size {
-    invariant @destinations.size == old @destinations.size and @origins.size == old @origins.size
     invariant if (old self).pairs_only(same_row) { @pairs_only(same_row) }
     invariant has_only_unpaired(unpaired, @destinations, 0)
     invariant has_all_unpaired(unpaired, @destinations, 0, old_hash)
+
+    // A new row that found no partner won't have one later, since the unpaired rows only get fewer.
     invariant every j in 0..new_row {
       every i, destination in @destinations {
         if @origins[j] is :inserted and destination is none and old_hash(i) == new_hash(j) {

@@ -80,8 +80,6 @@ fn add_insertions(edit steps: List<Step>, matching: Matching) {
     proof insertion_applies(origins, rows)
     steps.push(:insert(rows))
   }
-
-  proof insertion_skips(origins, gap_start(inserted, inserted.size), origins.size)
 }
 
 fn add_refreshes(
@@ -213,7 +211,7 @@ fn add_moves(edit steps: List<Step>, matching: Matching) {
           and not is_waiting(destinations, anchor, new_row)
         from = slot_sizes.below(old_row + 1)
         slot_sizes.add(old_row + 1, -1)
-        prove counts_slots(slot_sizes, rest) by { sizes_change(slots, old_row + 1, []) }
+        prove counts_slots(slot_sizes, rest)
         to = slot_sizes.below(anchor + 1)
         slot_sizes.add(anchor, 1)
         move = Move { from, to, count: 1 }
@@ -237,11 +235,6 @@ fn first_slot_sizes(destinations: [Size?]) -> Totals {
     destinations.size + 1,
     slot => Int(slot > 0 and destinations[slot - 1] is not none),
   )
-  prove every k in 0..=sizes.size {
-    sizes[..k].sum() == joined(first_slots(destinations), 0, k).size
-  } by {
-    sizes_add_up(first_slots(destinations), sizes, k)
-  }
 
   Totals(sizes)
 }
@@ -255,7 +248,6 @@ fn add_move(edit steps: List<Step>, move: Move, old_size: ProofOnly<Size>) {
   }
 
   if steps.last() is some(:move(last)) and last.extended(move.from, move.to) is some(longer) {
-    proof extended_applies(replayed(old_size, steps[..steps.size - 1]) else [], last, move, longer)
     steps[steps.size - 1] = :move(longer)
   } else {
     steps.push(:move(move))

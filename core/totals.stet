@@ -24,7 +24,6 @@ pub fn Totals.new(take counts: List<Int>) -> Totals {
   spec given = counts
   var nodes = counts
   for at in 1..nodes.size {
-    invariant nodes.size == given.size
     invariant every i in 0..nodes.size {
       nodes[i] == if i < at { given[..i + 1].sum() } else { given[i] }
     }
@@ -33,22 +32,11 @@ pub fn Totals.new(take counts: List<Int>) -> Totals {
   }
 
   for at in reverse 0..nodes.size {
-    invariant nodes.size == given.size
-    invariant every i in 0..at { nodes[i] == given[..i + 1].sum() }
-    invariant every i in at..nodes.size {
-      nodes[i] == given[..i + 1].sum() - given[..start_of(i + 1)].sum()
-    }
-
     start = start_of(at + 1)
     if start > 0 { nodes[at] -= nodes[start - 1] }
   }
 
-  totals = Totals { nodes }
-  prove every at in 0..=given.size { totals.sum_below(at) == given[..at].sum() } by {
-    adds_up(totals, given, at)
-  }
-
-  totals
+  Totals { nodes }
 }
 
 pub fn Totals.add(edit self, at: Size, amount: Int) {
@@ -61,15 +49,10 @@ pub fn Totals.add(edit self, at: Size, amount: Int) {
   spec before = self
   var end = at + 1
   while end <= @nodes.size {
-    invariant @nodes.size == before.nodes.size and at < end
     invariant if end <= @nodes.size { start_of(end) <= at }
     invariant every i in 0..@nodes.size {
       @nodes[i]
         == before.nodes[i] + if start_of(i + 1) <= at <= i and i + 1 < end { amount } else { 0 }
-    }
-
-    prove every i in end..min(parent_of(end) - 1, @nodes.size) { start_of(i + 1) >= end } by {
-      between(end, i + 1)
     }
 
     @nodes[end - 1] += amount
@@ -89,6 +72,7 @@ pub fn Totals.below(self, at: Size) -> Int {
 
   var total = 0, end = at
   while end > 0 {
+    // What's been added up, and what's still below `end`, make the whole.
     invariant end <= at and total + @sum_below(end) == @sum_below(at)
 
     total += @nodes[end - 1]

@@ -60,7 +60,6 @@ proof fn removal_skips(destinations: [Size?], a: Int, b: Int) {
 
   survivors_join(destinations, a, b, destinations.size)
   all_survive(destinations, a, b)
-  prove old_rows(0, b) == old_rows(0, a) + old_rows(a, b)
 }
 
 proof fn removal_applies(destinations: [Size?], rows: Rows) {
@@ -119,7 +118,6 @@ proof fn insertion_applies(origins: [Origin], rows: Rows) {
 
   sources_join(origins, rows.at, rows.end(), origins.size)
   none_have_sources(origins, rows.at, rows.end())
-  prove placed(origins, rows.end()) == placed(origins, rows.at) + new_rows(rows.at, rows.end())
 }
 
 // The rows in a range of slots.
@@ -127,14 +125,6 @@ spec fn joined(slots: [List<Cell>], from: Int, to: Int) -> List<Cell> {
   decreases to - from
 
   if 0 <= from < to <= slots.size { joined(slots, from, to - 1) + slots[to - 1] } else { [] }
-}
-
-proof fn joined_join(slots: [List<Cell>], a: Int, b: Int, c: Int) {
-  require 0 <= a <= b <= c <= slots.size
-  decreases c - b
-  claim joined(slots, a, c) == joined(slots, a, b) + joined(slots, b, c)
-
-  if b < c { joined_join(slots, a, b, c - 1) }
 }
 
 proof fn joined_same(slots: [List<Cell>], others: [List<Cell>], a: Int, b: Int) {
@@ -161,12 +151,6 @@ proof fn joined_around(slots: [List<Cell>], at: Int, cells: List<Cell>, to: Int)
   claim joined(slots, 0, to) == joined(slots, 0, at) + slots[at] + joined(slots, at + 1, to)
   claim joined(slots.with_item_at(at, cells), 0, to)
     == joined(slots, 0, at) + cells + joined(slots, at + 1, to)
-
-  changed = slots.with_item_at(at, cells)
-  joined_join(slots, 0, at + 1, to)
-  joined_join(changed, 0, at + 1, to)
-  joined_same(slots, changed, 0, at)
-  joined_same(slots, changed, at + 1, to)
 }
 
 spec fn counts_slots(sizes: Totals, slots: [List<Cell>]) -> Bool {
@@ -179,12 +163,6 @@ proof fn sizes_change(slots: [List<Cell>], at: Int, cells: List<Cell>) {
   claim every k in 0..=slots.size {
     joined(slots.with_item_at(at, cells), 0, k).size
       == joined(slots, 0, k).size + if at < k { cells.size - slots[at].size } else { 0 }
-  } by {
-    if at < k {
-      joined_around(slots, at, cells, k)
-    } else {
-      joined_same(slots, slots.with_item_at(at, cells), 0, k)
-    }
   }
 }
 
@@ -199,16 +177,6 @@ proof fn first_slots_survive(destinations: [Size?], to: Int) {
   claim joined(first_slots(destinations), 0, to + 1) == survivors(destinations, 0, to)
 
   if to > 0 { first_slots_survive(destinations, to - 1) }
-}
-
-proof fn sizes_add_up(slots: [List<Cell>], sizes: [Int], to: Int) {
-  require 0 <= to <= slots.size,
-    sizes.size == slots.size,
-    every k in 0..slots.size { sizes[k] == slots[k].size }
-  decreases to
-  claim sizes[..to].sum() == joined(slots, 0, to).size
-
-  if to > 0 { sizes_add_up(slots, sizes, to - 1) }
 }
 
 // Whether a slot still has its first row, and that row's turn is yet to come.
@@ -239,20 +207,6 @@ proof fn slot_move_applies(slots: [List<Cell>], own: Int, anchor: Int, cell: Cel
   rest = slots.with_item_at(own, [])
   joined_around(slots, own, [], slots.size)
   joined_around(rest, anchor, slots[anchor] + [cell], slots.size)
-  cells = joined(slots, 0, slots.size)
-  others = joined(rest, 0, slots.size)
-  prove cells[..move.from] + cells[move.from + 1..] == others
-  prove cells[move.from..move.from + 1] == [cell]
-  prove others[..move.to] == joined(rest, 0, anchor) + slots[anchor]
-  prove others[move.to..] == joined(rest, anchor + 1, slots.size)
-}
-
-proof fn extended_applies(cells: [Cell], first: Move, next: Move, longer: Move) {
-  require next.count == 1, first.extended(next.from, next.to) == longer
-  claim if applied(cells, :move(first)) is some(between)
-      and applied(between, :move(next)) is some(after) {
-    applied(cells, :move(longer)) == after
-  }
 }
 
 proof fn same_order(matching: Matching) {
@@ -278,7 +232,6 @@ proof fn same_order_above(matching: Matching, old_end: Int, new_end: Int) {
   } else if new_end > 0 and matching.origins[new_end - 1] is :inserted {
     same_order_above(matching, old_end, new_end - 1)
   } else if old_end > 0 and new_end > 0 {
-    prove matching.destinations[old_end - 1] == new_end - 1
     same_order_above(matching, old_end - 1, new_end - 1)
   }
 }

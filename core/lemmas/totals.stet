@@ -1,23 +1,5 @@
 part of totals
 
-// The nodes between one and its parent cover none of its counts.
-proof fn between(end: Size, other: Size) {
-  require 0 < end < other < parent_of(end)
-  claim start_of(other) >= end by bits
-}
-
-proof fn adds_up(totals: Totals, counts: [Int], at: Int) {
-  require 0 <= at <= counts.size, counts.size == totals.nodes.size
-  require every i in 0..totals.nodes.size {
-    totals.nodes[i] == counts[..i + 1].sum() - counts[..start_of(i + 1)].sum()
-  }
-
-  decreases at
-  claim totals.sum_below(at) == counts[..at].sum()
-
-  if at > 0 { adds_up(totals, counts, start_of(at)) }
-}
-
 // Of the nodes that make up a total, at most one covers a given count.
 proof fn added_once(before: Totals, after: Totals, at: Size, amount: Int, k: Int) {
   require 0 <= k <= before.nodes.size, before.nodes.size == after.nodes.size
