@@ -205,19 +205,20 @@ fn add_moves(edit steps: List<Step>, matching: Matching) {
         spec settled = settled.with_item_at(anchor, settled[anchor] + [Cell.kept(old_row)])
       }
       :moved(old_row) => {
+        from = slot_sizes.below(old_row + 1)
+        slot_sizes.add(old_row + 1, -1)
+        to = slot_sizes.below(anchor + 1)
+        slot_sizes.add(anchor, 1)
+        add_move(edit steps, Move { from, to, count: 1 }, proof_only(old_size))
+
+        // The same move, in terms of the slots.
         spec cell = Cell.kept(old_row)
         spec rest = slots.with_item_at(old_row + 1, [])
         prove is_waiting(destinations, old_row + 1, new_row)
           and not is_waiting(destinations, anchor, new_row)
-        from = slot_sizes.below(old_row + 1)
-        slot_sizes.add(old_row + 1, -1)
-        prove counts_slots(slot_sizes, rest)
-        to = slot_sizes.below(anchor + 1)
-        slot_sizes.add(anchor, 1)
-        move = Move { from, to, count: 1 }
+        proof sizes_change(slots, old_row + 1, [])
         proof sizes_change(rest, anchor, slots[anchor] + [cell])
-        proof slot_move_applies(slots, old_row + 1, anchor, cell, move)
-        add_move(edit steps, move, proof_only(old_size))
+        proof slot_move_applies(slots, old_row + 1, anchor, cell, Move { from, to, count: 1 })
         proof settles_last(settled, anchor, cell)
         spec slots = rest.with_item_at(anchor, slots[anchor] + [cell])
         spec settled = settled.with_item_at(anchor, settled[anchor] + [cell])
