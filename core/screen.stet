@@ -18,7 +18,8 @@ pub spec fn new_rows(from: Int, to: Int) -> List<Cell> {
   range_list(from, to).map(j => Cell.inserted(j))
 }
 
-// The screen after these steps, or none if any of them is empty or reaches outside the list.
+// The screen after these steps, or none if any of them is empty, reaches outside the list, or
+// refreshes a row that already has its new contents.
 pub spec fn replayed(old_size: Int, steps: [Step]) -> List<Cell>? {
   last = steps.last() else return old_rows(0, old_size)
   applied(try replayed(old_size, steps[..steps.size - 1]), last)
@@ -44,10 +45,13 @@ pub spec fn applied(cells: [Cell], step: Step) -> List<Cell>? {
     }
     :refresh(rows) => {
       if not fits(cells, rows.at, rows.count) { return none }
-      range_list(0, cells.size).map(j => if rows.at <= j < rows.at + rows.count {
-        refreshed(cells[j], j)
-      } else {
-        cells[j]
+      if any j in rows.at..rows.at + rows.count { cells[j] is not :kept(_) } { return none }
+      range_list(0, cells.size).map(j => {
+        if rows.at <= j < rows.at + rows.count and cells[j] is :kept(i) {
+          Cell.refreshed(i, j)
+        } else {
+          cells[j]
+        }
       })
     }
   }
@@ -55,13 +59,6 @@ pub spec fn applied(cells: [Cell], step: Step) -> List<Cell>? {
 
 spec fn fits(cells: [Cell], at: Int, count: Int) -> Bool {
   count > 0 and 0 <= at <= cells.size - count
-}
-
-pub spec fn refreshed(cell: Cell, new_row: Int) -> Cell {
-  match cell {
-    :kept(old_row) | :refreshed(old_row, _) => :refreshed(old_row, new_row)
-    :inserted(_) => :inserted(new_row)
-  }
 }
 
 pub spec fn Cell.was(self, old_row: Int) -> Bool {
