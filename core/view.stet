@@ -31,6 +31,7 @@ pub fn View.problem(self, size: Size) -> BadView? {
 
 // A removed row passes its selection to nobody, since the user's next key might delete that row.
 pub fn View.followed(self, matching: Matching) -> View {
+  proved require @problem(matching.destinations.size) is none
   claim every j: Int {
     result.selection.has(j) == any i in @selection {
       matching.destinations.get(i) is some(some(new_row)) and new_row == j

@@ -1,6 +1,10 @@
 import ./matching { matching_of }
 
-fn follow(view: View, before: Str, after: Str) -> View { view.followed(matching_of(before, after)) }
+// Each letter is a row. Like `compare`, this refuses a view that's outside the old list.
+fn follow(view: View, before: Str, after: Str) -> View {
+  if view.problem(before.size) is some(problem) { fail problem }
+  view.followed(matching_of(before, after))
+}
 
 fn top_after(top: Int, before: Str, after: Str) -> Int { follow(View { top }, before, after).top }
 
