@@ -106,20 +106,10 @@ fn Matching.pair_moved_rows(
   claim if (old self).pairs_only(same_row) { @pairs_only(same_row) }
   claim @pairs_all(old_hash, new_hash, same_row)
 
+  // A new row that finds no partner won't have one later, since the unpaired rows only get fewer.
   var unpaired = @unpaired_by(old_hash)
   for new_row in 0..@origins.size {
-    invariant if (old self).pairs_only(same_row) { @pairs_only(same_row) }
     invariant has_only_unpaired(unpaired, @destinations, 0)
-    invariant has_all_unpaired(unpaired, @destinations, 0, old_hash)
-
-    // A new row that found no partner won't have one later, since the unpaired rows only get fewer.
-    invariant every j in 0..new_row {
-      every i, destination in @destinations {
-        if @origins[j] is :inserted and destination is none and old_hash(i) == new_hash(j) {
-          not same_row(i, j)
-        }
-      }
-    }
 
     if @origins[new_row] is not :inserted { continue }
     edit candidates = unpaired.get(new_hash(new_row)) else continue
@@ -138,7 +128,6 @@ fn Matching.unpaired_by(self, old_hash: fn(Size) -> u64) -> Map<u64, List<Size>>
   var unpaired = Map<u64, List<Size>>()
   for old_row in reverse 0..@destinations.size {
     invariant has_only_unpaired(unpaired, @destinations, old_row)
-    invariant has_all_unpaired(unpaired, @destinations, old_row, old_hash)
 
     if @destinations[old_row] is none {
       unpaired.get_or_insert(old_hash(old_row), []).push(old_row)

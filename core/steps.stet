@@ -44,7 +44,7 @@ pub fn steps_for(matching: Matching, same_contents: fn(Size, Size) -> Bool) -> L
   var steps = removals(matching.destinations)
   add_moves(edit steps, matching)
   add_insertions(edit steps, matching)
-  add_refreshes(edit steps, matching, same_contents)
+  add_refreshes(edit steps, matching, changed_rows(matching.origins, same_contents))
   steps
 }
 
@@ -82,34 +82,30 @@ fn add_insertions(edit steps: List<Step>, matching: Matching) {
   }
 }
 
-fn add_refreshes(
-  edit steps: List<Step>,
-  matching: Matching,
-  same_contents: fn(Size, Size) -> Bool,
-) {
-  spec old_size = matching.destinations.size
-  proved require replayed(old_size, steps) == placed(matching.origins, matching.origins.size)
-  claim replayed(old_size, steps) is some(cells)
-    and cells.size == matching.origins.size
-    and every j, origin in matching.origins { cells[j] == final_cell(origin, j, same_contents) }
-
-  origins = matching.origins
-  changed = stretches(origins.size, row => {
+// For each new row, whether it comes from an old row that has other contents.
+fn changed_rows(origins: [Origin], same_contents: fn(Size, Size) -> Bool) -> List<Bool> {
+  List.filled_by(origins.size, row => {
     origins[row].old_row() is some(old_row) and not same_contents(old_row, row)
   })
+}
 
+fn add_refreshes(edit steps: List<Step>, matching: Matching, is_changed: [Bool]) {
+  spec old_size = matching.destinations.size
+  spec origins = matching.origins
+  proved require replayed(old_size, steps) == placed(origins, origins.size)
+  proved require is_changed.size == origins.size
+  proved require every j, origin in origins {
+    if origin is :inserted { not is_changed[j] }
+  }
+
+  claim replayed(old_size, steps) == refreshed_to(origins, is_changed, origins.size)
+
+  changed = stretches(is_changed.size, row => is_changed[row])
   for k, rows in changed {
-    invariant replayed(old_size, steps) is some(cells)
-      and cells.size == origins.size
-      and every j, origin in origins {
-        cells[j]
-          == if j < gap_start(changed, k) {
-            final_cell(origin, j, same_contents)
-          } else {
-            placed(origins, origins.size)[j]
-          }
-      }
+    invariant replayed(old_size, steps) == refreshed_to(origins, is_changed, gap_start(changed, k))
 
+    proof refresh_skips(origins, is_changed, gap_start(changed, k), rows.at)
+    proof refresh_applies(origins, is_changed, rows)
     steps.push(:refresh(rows))
   }
 }

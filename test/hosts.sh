@@ -2,7 +2,7 @@
 # Builds the library for C, and runs the C programs against it. It starts in the package's folder.
 set -e
 
-stet build --lib c rowdiff.stet -o dist/c
+stet release --lib c rowdiff.stet -o dist/c
 cc -O2 -c dist/c/rowdiff_rt.c -o dist/rowdiff_rt.o
 
 compile() {

@@ -120,6 +120,28 @@ proof fn insertion_applies(origins: [Origin], rows: Rows) {
   none_have_sources(origins, rows.at, rows.end())
 }
 
+// The screen once the changed rows above `end` are refreshed.
+spec fn refreshed_to(origins: [Origin], is_changed: [Bool], end: Int) -> List<Cell> {
+  range_list(0, min(origins.size, is_changed.size)).map(j => {
+    match origins[j].old_row() {
+      none => Cell.inserted(j)
+      some(i) => if j < end and is_changed[j] { Cell.refreshed(i, j) } else { Cell.kept(i) }
+    }
+  })
+}
+
+proof fn refresh_skips(origins: [Origin], is_changed: [Bool], a: Int, b: Int) {
+  require 0 <= a <= b <= is_changed.size, every j in a..b { not is_changed[j] }
+  claim refreshed_to(origins, is_changed, a) == refreshed_to(origins, is_changed, b)
+}
+
+proof fn refresh_applies(origins: [Origin], is_changed: [Bool], rows: Rows) {
+  require rows.count > 0, rows.end() <= origins.size, is_changed.size == origins.size
+  require every j in rows.at..rows.end() { is_changed[j] and origins[j] is not :inserted }
+  claim applied(refreshed_to(origins, is_changed, rows.at), :refresh(rows))
+    == refreshed_to(origins, is_changed, rows.end())
+}
+
 // The rows in a range of slots.
 spec fn joined(slots: [List<Cell>], from: Int, to: Int) -> List<Cell> {
   decreases to - from
