@@ -11,3 +11,11 @@
 4. My selection and my top row stay on the rows that they were on. A row that I didn't select never becomes selected.
 5. A row is only refreshed if its contents changed, and neighboring edits come as one step.
 6. My callbacks are never asked about a row that doesn't exist.
+
+## Other rules
+- The new selection keeps the order of the one that was given, so a caller can put its focused row first.
+- If the top row is removed and no row below it stayed in order, the new top is the row after the last one that stayed. That's the first row if none stayed, and the last row if there's none after it.
+- If several choices move equally few rows, as when two neighbors swap, either may be made.
+- Duplicates are paired by identity and position alone. So two copies that trade contents are refreshed, and not moved.
+- With duplicates, as many copies are kept as both lists have. Those that move are paired from top to bottom.
+- `same_contents` is only asked about rows with the same identity, once for each row that's kept.
