@@ -78,7 +78,8 @@ pub fn Matching.new(
     for offset in 0..run.size { matching.keep(run.start.down(offset)) }
   }
 
-  matching.pair_moved_rows(old_hash, new_hash, same_row)
+  var unpaired = matching.unpaired_by(old_hash)
+  matching.pair_moved_rows(edit unpaired, new_hash, same_row)
   matching
 }
 
@@ -98,18 +99,23 @@ fn Matching.keep(edit self, row: Point) {
 // Duplicates are paired from top to bottom, so that a block of them moves in one piece.
 fn Matching.pair_moved_rows(
   edit self,
-  old_hash: fn(Size) -> u64,
+  edit unpaired: Map<u64, List<Size>>,
   new_hash: fn(Size) -> u64,
   same_row: fn(Size, Size) -> Bool,
 ) {
+  proved require has_only_unpaired(unpaired, @destinations, 0)
   claim @destinations.size == old @destinations.size and @origins.size == old @origins.size
   claim if (old self).pairs_only(same_row) { @pairs_only(same_row) }
-  claim @pairs_all(old_hash, new_hash, same_row)
+  claim only_lost_paired(old unpaired, unpaired, @destinations)
+  claim every i, destination in @destinations {
+    if destination is none { (old @destinations)[i] is none }
+  }
 
-  // A new row that finds no partner won't have one later, since the unpaired rows only get fewer.
-  var unpaired = @unpaired_by(old_hash)
+  claim @pairs_all_listed(@origins.size, unpaired, new_hash, same_row)
+
   for new_row in 0..@origins.size {
     invariant has_only_unpaired(unpaired, @destinations, 0)
+    invariant only_lost_paired(old unpaired, unpaired, @destinations)
 
     if @origins[new_row] is not :inserted { continue }
     edit candidates = unpaired.get(new_hash(new_row)) else continue
@@ -117,6 +123,21 @@ fn Matching.pair_moved_rows(
     old_row = candidates.remove(at)
     @origins[new_row] = :moved(old_row)
     @destinations[old_row] = new_row
+  }
+}
+
+// No inserted row above `end` is the same as a row that's listed under its hash.
+spec fn Matching.pairs_all_listed(
+  self,
+  end: Size,
+  unpaired: Map<u64, List<Size>>,
+  new_hash: fn(Size) -> u64,
+  same_row: fn(Size, Size) -> Bool,
+) -> Bool {
+  every j in 0..min(end, @origins.size) {
+    if @origins[j] is :inserted and unpaired.get(new_hash(j)) is some(rows) {
+      every i in rows { not same_row(i, j) }
+    }
   }
 }
 
@@ -165,6 +186,21 @@ spec fn has_all_unpaired(
   every i in start..destinations.size {
     if i <= 1 << 56 and destinations[i] is none {
       unpaired.get(old_hash(i)) is some(rows) and rows.has(i)
+    }
+  }
+}
+
+// Each row that's still unpaired is still listed where it was.
+spec fn only_lost_paired(
+  before: Map<u64, List<Size>>,
+  after: Map<u64, List<Size>>,
+  destinations: [Size?],
+) -> Bool {
+  every hash, rows in before {
+    every i in rows {
+      if i < destinations.size and destinations[i] is none {
+        after.get(hash) is some(left) and left.has(i)
+      }
     }
   }
 }
