@@ -212,7 +212,7 @@ proof fn settles_last(settled: [List<Cell>], at: Int, cell: Cell) {
     == joined(settled, 0, settled.size) + [cell]
 
   joined_around(settled, at, settled[at] + [cell], settled.size)
-  joined_empty(settled, at + 1, settled.size)
+  joined_empty(settled, at + 1, settled.size)  // So the end of that slot is the end of them all.
 }
 
 // Moving a row from its own slot to the end of another is a move on the screen.
