@@ -82,7 +82,7 @@ fn collect(
 const index_cost = 2
 
 // Uses Myers' algorithm, until it has cost more than the hash index would. So the index is never
-// built for a few edits, and never searched if most rows share a hash, as they do in `compare`.
+// built for a few edits, and seldom searched if most rows share a hash, as they do in `compare`.
 fn split(
   region: Region,
   edit index: HashIndex,
