@@ -50,7 +50,9 @@ fn changes_between(
 }
 
 // A row on a screen, which remembers its index in the old list unless it was inserted.
-data Widget { row: Row, old_row: Size? }
+data Widget { row: Row, old_row: Size?, has_moved: Bool = false }
+
+fn Widget.stayed(self) -> Bool { @old_row is not none and not @has_moved }
 
 // Applies the steps as a screen would. A step that reaches outside the list panics.
 fn apply(steps: [Step], before: [Row], after: [Row]) -> List<Widget> {
@@ -62,7 +64,11 @@ fn apply(steps: [Step], before: [Row], after: [Row]) -> List<Widget> {
         screen.remove_range(rows.at, rows.at + rows.count)
       }
       :move(move) => {
-        block = copy screen[move.from..move.from + move.count]
+        block = screen[move.from..move.from + move.count].map(widget => Widget {
+          ..widget,
+          has_moved: true,
+        })
+
         screen.remove_range(move.from, move.from + move.count)
         screen = screen[..move.to] + block + screen[move.to..]
       }
@@ -107,6 +113,24 @@ fn could_be_one(first: Step, second: Step) -> Bool {
   }
 }
 
+// The top row, or else the next one below it that stayed, or else the one after all that stayed.
+fn top_on(screen: [Widget], old_top: Int, old_size: Size) -> Int {
+  if index_on(screen, old_top) is some(top) { return top }
+  for old_row in old_top + 1..old_size {
+    if index_on(screen, old_row) is some(top) and screen[top].stayed() { return top }
+  }
+
+  last = screen.find_last_where(widget => widget.stayed()) else return 0
+  if last + 1 < screen.size { last + 1 } else { last }
+}
+
+fn expect_place(view: View, before: [Row], after: [Row], hashing: Hashing) {
+  changes = changes_between(before, after, view, hashing)
+  screen = apply(changes.steps, before, after)
+  expect changes.view.selection == view.selection.filter_map(i => index_on(screen, i))
+  expect changes.view.top == top_on(screen, view.top, before.size)
+}
+
 // Checks the rules in NOTES.md.
 fn expect_rules(before: [Row], after: [Row]) {
   for hashing in Hashing.all { expect_rules_with(hashing, before, after) }
@@ -135,7 +159,7 @@ fn expect_rules_with(hashing: Hashing, before: [Row], after: [Row]) {
 
   expect changes.view.selection == view.selection.filter_map(i => index_on(screen, i))
   expect 0 <= changes.view.top < max(after.size, 1)
-  if index_on(screen, view.top) is some(top) { expect changes.view.top == top }
+  expect changes.view.top == top_on(screen, view.top, before.size)
 }
 
 test "the rules hold for every pair of short lists, with duplicates and changed contents" {
@@ -177,11 +201,39 @@ fn edited(edit rng: random.Rng, before: [Row], identities: Int) -> List<Row> {
   rows
 }
 
-test "the rules hold for longer lists, from all duplicates to all unique" (seed: u64) {
-  var rng = random.new(seed)
+// An old list and a new one, whose rows may be anything from all duplicates to all unique.
+fn drawn_lists(edit rng: random.Rng) -> (List<Row>, List<Row>) {
   identities = [1, 2, 5, 30, 1_000_000][rng.below(5)]
   before = List.filled_by(rng.below(100), _ => Row { id: rng.below(identities), contents: 0 })
-  expect_rules(before, edited(edit rng, before, identities))
+  after = edited(edit rng, before, identities)
+  (before, after)
+}
+
+test "the rules hold for longer lists, from all duplicates to all unique" (seed: u64) {
+  var rng = random.new(seed)
+  (before, after) = drawn_lists(edit rng)
+  expect_rules(before, after)
+}
+
+test "any top row is followed or replaced, however five rows are picked and ordered" {
+  for after in all_words("abcdex", 5) {
+    if Set.of(after.bytes).size < after.size { continue }
+    for top in 0..5 {
+      expect_place(View { top }, rows_of("abcde"), rows_of(after), :no_hash)
+    }
+  }
+}
+
+test "each removed top is replaced, and a selection in any order is followed" (seed: u64) {
+  var rng = random.new(seed)
+  (before, after) = drawn_lists(edit rng)
+  hashing = Hashing.all[rng.below(3)]
+  screen = apply(changes_between(before, after, View {}, hashing).steps, before, after)
+  for top in 0..before.size {
+    if index_on(screen, top) is not none { continue }
+    selection = List.filled_by(rng.below(8), _ => rng.below(before.size))
+    expect_place(View { selection, top }, before, after, hashing)
+  }
 }
 
 test "a view that's outside the old list is refused" {
