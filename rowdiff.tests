@@ -265,3 +265,77 @@ test "the rules hold for a list that's sorted another way, with some duplicates"
   rng.shuffle(edit after)
   expect_rules(before, after)
 }
+
+// `same_contents` may be costly, so it's asked about each kept row once, and about nothing else.
+fn expect_contents_asked_once(before: [Row], after: [Row], hashing: Hashing) {
+  var asked = List<(Size, Size)>()
+  changes = if hashing is :no_hash {
+    compare(
+      before.size,
+      after.size,
+      View {},
+      (i, j) => before[i].id == after[j].id,
+      (i, j) => {
+        asked.push((j, i))
+        has_same_contents(before[i], after[j])
+      },
+    )
+  } else {
+    compare_hashed(
+      before.size,
+      after.size,
+      View {},
+      i => hash_of(before[i], hashing),
+      j => hash_of(after[j], hashing),
+      (i, j) => before[i].id == after[j].id,
+      (i, j) => {
+        asked.push((j, i))
+        has_same_contents(before[i], after[j])
+      },
+    )
+  }
+
+  var kept = List<(Size, Size)>()
+  for j, widget in apply(changes.steps, before, after) {
+    if widget.old_row is some(i) { kept.push((j, i)) }
+  }
+
+  expect asked.sorted() == kept
+}
+
+test "the contents of each kept row are compared once, in short lists" {
+  words = all_words("aAb", 3)
+  for before in words {
+    for after in words {
+      expect_contents_asked_once(rows_of(before), rows_of(after), :no_hash)
+    }
+  }
+}
+
+test "and in longer ones" (seed: u64) {
+  var rng = random.new(seed)
+  (before, after) = drawn_lists(edit rng)
+  for hashing in Hashing.all { expect_contents_asked_once(before, after, hashing) }
+}
+
+test "duplicates are paired whatever their contents, and from top to bottom" (seed: u64) {
+  var rng = random.new(seed)
+  (before, after) = drawn_lists(edit rng)
+  hashing = Hashing.all[rng.below(3)]
+  steps = changes_between(before, after, View {}, hashing).steps
+
+  repainted = before.map(row => Row { ..row, contents: rng.below(3) })
+  expect changes_between(repainted, after, View {}, hashing).steps.filter(s => s is not :refresh(_))
+    == steps.filter(s => s is not :refresh(_))
+
+  // Of an identity's copies that didn't stay, the first old one is the first new one, and so on.
+  screen = apply(steps, before, after)
+  var waiting = List.filled_by(before.size, i => i)
+  waiting.retain(i => not screen.any(widget => widget.old_row == i and widget.stayed()))
+  for widget in screen {
+    if widget.stayed() { continue }
+    at = waiting.find_where(i => before[i].id == widget.row.id)
+    expect widget.old_row == at.map(k => waiting[k])
+    if at is some(k) { waiting.remove(k) }
+  }
+}
