@@ -1,7 +1,10 @@
 // Compares two versions of a list, and gives the steps that turn the old one into the new one.
 
 import ./core/matching { Matching }
-import ./core/promises { hashes_agree, is_view_of, keeps_place, reinserts_nothing, shows_new_list }
+import ./core/promises {
+  are_ordered_and_grouped, hashes_agree, removes_by_old_index, is_view_of, keeps_place,
+  reinserts_nothing, shows_new_list,
+}
 import ./core/screen { replayed }
 import ./core/search
 import ./core/steps { Step, steps_for }
@@ -35,6 +38,8 @@ export fn compare(
       and keeps_place(screen, view, result.view)
   }
 
+  claim if succeeds { are_ordered_and_grouped(result.steps) }
+  claim if succeeds { removes_by_old_index(old_size, result.steps) }
   claim if succeeds {
     replayed(old_size, result.steps) is some(screen)
       and reinserts_nothing(screen, old_size, new_size, same_row)
@@ -65,6 +70,8 @@ export fn compare_hashed(
       and keeps_place(screen, view, result.view)
   }
 
+  claim if succeeds { are_ordered_and_grouped(result.steps) }
+  claim if succeeds { removes_by_old_index(old_size, result.steps) }
   claim if succeeds and hashes_agree(old_size, new_size, old_hash, new_hash, same_row) {
     replayed(old_size, result.steps) is some(screen)
       and reinserts_nothing(screen, old_size, new_size, same_row)

@@ -49,25 +49,24 @@ fn changes_between(
   )
 }
 
-// A row on a screen, which remembers its index in the old list unless it was inserted.
-data Widget { row: Row, old_row: Size?, has_moved: Bool = false }
+// A row on a screen, which remembers its index in the old list unless it was inserted, and which
+// step moved it.
+data Widget { row: Row, old_row: Size?, moved_by: Size? = none }
 
-fn Widget.stayed(self) -> Bool { @old_row is not none and not @has_moved }
+fn Widget.stayed(self) -> Bool { @old_row is not none and @moved_by is none }
 
 // Applies the steps as a screen would. A step that reaches outside the list panics.
 fn apply(steps: [Step], before: [Row], after: [Row]) -> List<Widget> {
   var screen = List.filled_by(before.size, i => Widget { row: before[i], old_row: i })
-  for step in steps {
+  for k, step in steps {
     match step {
       :remove(rows) => {
         for i in rows.at..rows.at + rows.count { expect screen[i].old_row == i }
         screen.remove_range(rows.at, rows.at + rows.count)
       }
       :move(move) => {
-        block = screen[move.from..move.from + move.count].map(widget => Widget {
-          ..widget,
-          has_moved: true,
-        })
+        block =
+          screen[move.from..move.from + move.count].map(widget => Widget { ..widget, moved_by: k })
 
         screen.remove_range(move.from, move.from + move.count)
         screen = screen[..move.to] + block + screen[move.to..]
@@ -110,6 +109,19 @@ fn could_be_one(first: Step, second: Step) -> Bool {
         or (b.from == a.from and b.to + b.count == a.to + a.count and a.to > a.from)
     }
     else => false
+  }
+}
+
+// Two rows that both move, and have no kept row between them in either list, share a step.
+fn expect_neighbors_move_together(screen: [Widget]) {
+  new_order = screen.filter(widget => widget.old_row is not none)
+  old_order = new_order.sorted_by(widget => widget.old_row else 0)
+  for k in 1..old_order.size {
+    (above, below) = (old_order[k - 1], old_order[k])
+    if above.stayed() or below.stayed() { continue }
+    if new_order.find(above) is some(at) and new_order.find(below) == at + 1 {
+      expect above.moved_by == below.moved_by
+    }
   }
 }
 
@@ -156,6 +168,7 @@ fn expect_rules_with(hashing: Hashing, before: [Row], after: [Row]) {
 
   expect steps.all(step => count_of(step) > 0)
   for i in 1..steps.size { expect not could_be_one(steps[i - 1], steps[i]) }
+  expect_neighbors_move_together(screen)
 
   expect changes.view.selection == view.selection.filter_map(i => index_on(screen, i))
   expect 0 <= changes.view.top < max(after.size, 1)

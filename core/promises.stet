@@ -1,7 +1,8 @@
 // The terms of the claims on `compare` and `compare_hashed`. They only speak of the screen that the
 // steps lead to and of the callbacks' answers, and not of how the library found the steps.
 
-import ./screen { Cell }
+import ./screen { Cell, replayed }
+import ./steps { Move, Step }
 import ./view { View }
 
 // The screen is the new list. An old row only stands for a new one with its identity, and it was
@@ -67,5 +68,46 @@ pub spec fn keeps_place(cells: [Cell], before: View, after: View) -> Bool {
   every j, cell in cells {
     after.selection.has(j) == (any i in before.selection { cell.was(i) })
       and if cell.was(before.top) { after.top == j } else { true }
+  }
+}
+
+pub spec fn stage(step: Step) -> Int {
+  match step {
+    :remove(_) => 1
+    :move(_) => 2
+    :insert(_) => 3
+    :refresh(_) => 4
+  }
+}
+
+// The four kinds of step come in their order, and no step just carries on the one before it.
+pub spec fn are_ordered_and_grouped(steps: [Step]) -> Bool {
+  every k in 1..steps.size { may_follow(steps[k - 1], steps[k]) }
+}
+
+// Removals go up the list, and insertions and refreshes go down it, with a row between any two.
+pub spec fn may_follow(first: Step, second: Step) -> Bool {
+  match (first, second) {
+    (:remove(a), :remove(b)) => b.at + b.count < a.at
+    (:move(a), :move(b)) => not moves_along(a, b)
+    (:insert(a), :insert(b)) | (:refresh(a), :refresh(b)) => a.at + a.count < b.at
+    else => stage(first) < stage(second)
+  }
+}
+
+// The second move takes the rows that were just below the first one's, and puts them there again.
+spec fn moves_along(a: Move, b: Move) -> Bool {
+  both_rise = a.to < a.from and b.from == a.from + a.count and b.to == a.to + a.count
+  both_sink = a.from + b.count <= a.to and b.from == a.from and b.to + b.count == a.to + a.count
+  both_rise or both_sink
+}
+
+// Each removal finds the old list's rows still at their old indexes.
+pub spec fn removes_by_old_index(old_size: Size, steps: [Step]) -> Bool {
+  every k, step in steps {
+    if step is :remove(rows) {
+      replayed(old_size, steps[..k]) is some(cells)
+        and every i in rows.at..rows.at + rows.count { i < cells.size and cells[i] == :kept(i) }
+    }
   }
 }

@@ -1,10 +1,11 @@
 // Turns a matching into steps that a screen can apply one after another.
 
 import ./matching { Matching, Origin }
+import ./promises { are_ordered_and_grouped, may_follow, removes_by_old_index, stage }
 import ./screen { Cell, applied, new_rows, old_rows, replayed }
 import ./totals { Totals }
 
-part lemmas/steps
+part lemmas/order, lemmas/steps
 
 // The `count` rows that begin at index `at`. There's always at least one.
 pub data Rows { at: Size, count: Size }
@@ -40,6 +41,10 @@ pub fn steps_for(matching: Matching, same_contents: fn(Size, Size) -> Bool) -> L
   claim replayed(matching.destinations.size, result) is some(cells)
     and cells.size == matching.origins.size
     and every j, origin in matching.origins { cells[j] == final_cell(origin, j, same_contents) }
+  claim are_ordered_and_grouped(result)
+  claim removes_by_old_index(matching.destinations.size, result) by {
+    removals_keep_indexes(matching.destinations.size, result)
+  }
 
   var steps = removals(matching.destinations)
   add_moves(edit steps, matching)
@@ -50,12 +55,15 @@ pub fn steps_for(matching: Matching, same_contents: fn(Size, Size) -> Bool) -> L
 
 fn removals(destinations: [Size?]) -> List<Step> {
   claim replayed(destinations.size, result) == survivors(destinations, 0, destinations.size)
+  claim has_reached(result, 1)
 
   removed = stretches(destinations.size, row => destinations[row] is none)
   var steps = List<Step>()
   for k, rows in reverse removed {
     invariant replayed(destinations.size, steps)
       == removed_from(destinations, gap_end(removed, k, destinations.size))
+    invariant has_reached(steps, 1)
+    invariant if steps.last() is some(:remove(last)) { k < removed.size and last == removed[k] }
 
     proof removal_skips(destinations, rows.end(), gap_end(removed, k + 1, destinations.size))
     proof removal_applies(destinations, rows)
@@ -69,12 +77,16 @@ fn removals(destinations: [Size?]) -> List<Step> {
 fn add_insertions(edit steps: List<Step>, matching: Matching) {
   spec old_size = matching.destinations.size
   proved require replayed(old_size, steps) == sources(matching.origins, 0, matching.origins.size)
+  proved require has_reached(steps, 2)
   claim replayed(old_size, steps) == placed(matching.origins, matching.origins.size)
+  claim has_reached(steps, 3)
 
   origins = matching.origins
   inserted = stretches(origins.size, row => origins[row] is :inserted)
   for k, rows in inserted {
     invariant replayed(old_size, steps) == inserted_to(origins, gap_start(inserted, k))
+    invariant has_reached(steps, 3)
+    invariant if steps.last() is some(:insert(last)) { k > 0 and last == inserted[k - 1] }
 
     proof insertion_skips(origins, gap_start(inserted, k), rows.at)
     proof insertion_applies(origins, rows)
@@ -98,11 +110,15 @@ fn add_refreshes(edit steps: List<Step>, matching: Matching, is_changed: [Bool])
     if origin is :inserted { not is_changed[j] }
   }
 
+  proved require has_reached(steps, 3)
   claim replayed(old_size, steps) == refreshed_to(origins, is_changed, origins.size)
+  claim has_reached(steps, 4)
 
   changed = stretches(is_changed.size, row => is_changed[row])
   for k, rows in changed {
     invariant replayed(old_size, steps) == refreshed_to(origins, is_changed, gap_start(changed, k))
+    invariant has_reached(steps, 4)
+    invariant if steps.last() is some(:refresh(last)) { k > 0 and last == changed[k - 1] }
 
     proof refresh_skips(origins, is_changed, gap_start(changed, k), rows.at)
     proof refresh_applies(origins, is_changed, rows)
@@ -133,10 +149,12 @@ spec fn are_stretches(found: [Rows], size: Size, is_chosen: fn(Size) -> Bool) ->
 // Groups the chosen rows of a list with their chosen neighbors, from top to bottom.
 fn stretches(size: Size, is_chosen: fn(Size) -> Bool) -> List<Rows> {
   claim are_stretches(result, size, is_chosen)
+  claim every k in 1..result.size { result[k - 1].end() < result[k].at }
 
   var found = List<Rows>(), start: Size = 0
   for row in 0..size {
     invariant start <= row and are_stretches(found, start, is_chosen)
+    invariant every k in 1..=found.size { found[k - 1].end() < gap_end(found, k, start) }
     invariant every above in start..row { is_chosen(above) }
 
     if is_chosen(row) { continue }
@@ -158,7 +176,9 @@ fn stretches(size: Size, is_chosen: fn(Size) -> Bool) -> List<Rows> {
 fn add_moves(edit steps: List<Step>, matching: Matching) {
   spec old_size = matching.destinations.size
   proved require replayed(old_size, steps) == survivors(matching.destinations, 0, old_size)
+  proved require has_reached(steps, 1)
   claim replayed(old_size, steps) == sources(matching.origins, 0, matching.origins.size)
+  claim has_reached(steps, 2)
 
   (origins, destinations) = (matching.origins, matching.destinations)
   if not origins.any(origin => origin is :moved(_)) {
@@ -179,6 +199,7 @@ fn add_moves(edit steps: List<Step>, matching: Matching) {
       and settled.size == old_size + 1
       and counts_slots(slot_sizes, slots)
     invariant replayed(old_size, steps) == joined(slots, 0, slots.size)
+    invariant has_reached(steps, 2)
     invariant joined(settled, 0, settled.size) == sources(origins, 0, new_row)
     invariant every k in 0..slots.size {
       if is_waiting(destinations, k, new_row) {
@@ -238,7 +259,8 @@ fn first_slot_sizes(destinations: [Size?]) -> Totals {
 
 // Adds the move of one row, as part of the last step if that can take it along.
 fn add_move(edit steps: List<Step>, move: Move, old_size: ProofOnly<Size>) {
-  proved require move.count == 1
+  proved require move.count == 1 and has_reached(steps, 2)
+  claim has_reached(steps, 2)
   claim if replayed(old_size, old steps) is some(cells)
       and applied(cells, :move(move)) is some(after) {
     replayed(old_size, steps) == after
