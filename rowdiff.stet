@@ -2,10 +2,10 @@
 
 import ./core/matching { Matching }
 import ./core/promises {
-  are_ordered_and_grouped, hashes_agree, removes_by_old_index, is_view_of, keeps_place,
-  reinserts_nothing, shows_new_list,
+  are_ordered_and_grouped, hashes_agree, removes_by_old_index, replaces_top, is_view_of,
+  keeps_place, reinserts_nothing, shows_new_list,
 }
-import ./core/screen { replayed }
+import ./core/screen { moved_rows, replayed }
 import ./core/search
 import ./core/steps { Step, steps_for }
 import ./core/view { BadView, View }
@@ -36,6 +36,7 @@ export fn compare(
     replayed(old_size, result.steps) is some(screen)
       and shows_new_list(screen, new_size, same_row, same_contents)
       and keeps_place(screen, view, result.view)
+      and replaces_top(screen, moved_rows(old_size, result.steps), view, result.view)
   }
 
   claim if succeeds { are_ordered_and_grouped(result.steps) }
@@ -68,6 +69,7 @@ export fn compare_hashed(
     replayed(old_size, result.steps) is some(screen)
       and shows_new_list(screen, new_size, same_row, same_contents)
       and keeps_place(screen, view, result.view)
+      and replaces_top(screen, moved_rows(old_size, result.steps), view, result.view)
   }
 
   claim if succeeds { are_ordered_and_grouped(result.steps) }

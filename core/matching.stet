@@ -31,6 +31,11 @@ pub type Matching {
     }
   }
 
+// For each new row, its old index if it stayed, and otherwise -1.
+pub spec fn Matching.stayed_rows(self) -> List<Int> {
+  @origins.map(origin => if origin is :stayed(old_row) { Int(old_row) } else { -1 })
+}
+
 pub spec fn Matching.pairs_only(self, same_row: fn(Size, Size) -> Bool) -> Bool {
   every j, origin in @origins {
     if origin.old_row() is some(i) { same_row(i, j) }

@@ -71,6 +71,35 @@ pub spec fn keeps_place(cells: [Cell], before: View, after: View) -> Bool {
   }
 }
 
+// If the top row was removed, the new top is the one that `is_next_top` describes.
+pub spec fn replaces_top(cells: [Cell], moved: [Cell], before: View, after: View) -> Bool {
+  not is_removed(cells, before.top) or is_next_top(stayed_rows(cells, moved), before.top, after.top)
+}
+
+// For each row on the screen, its old index if it stayed, and -1 if it was moved or inserted.
+pub spec fn stayed_rows(cells: [Cell], moved: [Cell]) -> List<Int> {
+  cells.map(cell => {
+    if cell is :kept(i) | :refreshed(i, _) and not (any other in moved { other.was(i) }) {
+      i
+    } else {
+      -1
+    }
+  })
+}
+
+// The new top is the first row that stayed and was below the old top. Failing that, it's the row
+// after the last one that stayed, or the first if none did, but never past the end of the list.
+pub spec fn is_next_top(stayed: [Int], old_top: Int, top: Int) -> Bool {
+  if any old_row in stayed { old_row > old_top } {
+    0 <= top < stayed.size and stayed[top] > old_top and every j in 0..top { stayed[j] <= old_top }
+  } else if stayed.size > 0 and stayed[stayed.size - 1] >= 0 {
+    top == stayed.size - 1
+  } else {
+    (top == 0 or (0 < top < stayed.size and stayed[top - 1] >= 0))
+      and every j in top..stayed.size { stayed[j] < 0 }
+  }
+}
+
 pub spec fn stage(step: Step) -> Int {
   match step {
     :remove(_) => 1

@@ -25,6 +25,21 @@ pub spec fn replayed(old_size: Int, steps: [Step]) -> List<Cell>? {
   applied(try replayed(old_size, steps[..steps.size - 1]), last)
 }
 
+// The rows that these steps pick up and move. A row that's moved twice is here twice.
+pub spec fn moved_rows(old_size: Int, steps: [Step]) -> List<Cell> {
+  last = steps.last() else return []
+  earlier = steps[..steps.size - 1]
+  moved_rows(old_size, earlier) + picked_up(replayed(old_size, earlier) else [], last)
+}
+
+pub spec fn picked_up(cells: [Cell], step: Step) -> List<Cell> {
+  if step is :move(move) and fits(cells, move.from, move.count) {
+    cells[move.from..move.from + move.count]
+  } else {
+    []
+  }
+}
+
 pub spec fn applied(cells: [Cell], step: Step) -> List<Cell>? {
   match step {
     :remove(rows) => {

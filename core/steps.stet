@@ -1,11 +1,11 @@
 // Turns a matching into steps that a screen can apply one after another.
 
 import ./matching { Matching, Origin }
-import ./promises { are_ordered_and_grouped, may_follow, removes_by_old_index, stage }
-import ./screen { Cell, applied, new_rows, old_rows, replayed }
+import ./promises { are_ordered_and_grouped, may_follow, removes_by_old_index, stage, stayed_rows }
+import ./screen { Cell, applied, moved_rows, new_rows, old_rows, picked_up, replayed }
 import ./totals { Totals }
 
-part lemmas/order, lemmas/steps
+part lemmas/moved, lemmas/order, lemmas/steps
 
 // The `count` rows that begin at index `at`. There's always at least one.
 pub data Rows { at: Size, count: Size }
@@ -36,11 +36,27 @@ pub spec fn final_cell(
   if same_contents(old_row, new_row) { :kept(old_row) } else { :refreshed(old_row, new_row) }
 }
 
+// The rows that move, among the first new rows.
+pub spec fn movers(origins: [Origin], end: Int) -> List<Cell> {
+  decreases end
+
+  if not 0 < end <= origins.size { return [] }
+  movers(origins, end - 1) + if origins[end - 1] is :moved(i) { [Cell.kept(i)] } else { [] }
+}
+
 // The order of the four kinds is what lets a caller use `at` as an index into its own two lists.
 pub fn steps_for(matching: Matching, same_contents: fn(Size, Size) -> Bool) -> List<Step> {
   claim replayed(matching.destinations.size, result) is some(cells)
     and cells.size == matching.origins.size
     and every j, origin in matching.origins { cells[j] == final_cell(origin, j, same_contents) }
+  claim moved_rows(matching.destinations.size, result)
+    == movers(matching.origins, matching.origins.size)
+  claim replayed(matching.destinations.size, result) is some(cells)
+      and stayed_rows(cells, moved_rows(matching.destinations.size, result))
+        == matching.stayed_rows() by {
+    only_movers_moved(matching, replayed(matching.destinations.size, result) else [])
+  }
+
   claim are_ordered_and_grouped(result)
   claim removes_by_old_index(matching.destinations.size, result) by {
     removals_keep_indexes(matching.destinations.size, result)
@@ -55,14 +71,14 @@ pub fn steps_for(matching: Matching, same_contents: fn(Size, Size) -> Bool) -> L
 
 fn removals(destinations: [Size?]) -> List<Step> {
   claim replayed(destinations.size, result) == survivors(destinations, 0, destinations.size)
-  claim has_reached(result, 1)
+  claim has_reached(result, 1) and moved_rows(destinations.size, result) == []
 
   removed = stretches(destinations.size, row => destinations[row] is none)
   var steps = List<Step>()
   for k, rows in reverse removed {
     invariant replayed(destinations.size, steps)
       == removed_from(destinations, gap_end(removed, k, destinations.size))
-    invariant has_reached(steps, 1)
+    invariant has_reached(steps, 1) and moved_rows(destinations.size, steps) == []
     invariant if steps.last() is some(:remove(last)) { k < removed.size and last == removed[k] }
 
     proof removal_skips(destinations, rows.end(), gap_end(removed, k + 1, destinations.size))
@@ -79,13 +95,14 @@ fn add_insertions(edit steps: List<Step>, matching: Matching) {
   proved require replayed(old_size, steps) == sources(matching.origins, 0, matching.origins.size)
   proved require has_reached(steps, 2)
   claim replayed(old_size, steps) == placed(matching.origins, matching.origins.size)
-  claim has_reached(steps, 3)
+  claim has_reached(steps, 3) and moved_rows(old_size, steps) == moved_rows(old_size, old steps)
 
   origins = matching.origins
   inserted = stretches(origins.size, row => origins[row] is :inserted)
   for k, rows in inserted {
     invariant replayed(old_size, steps) == inserted_to(origins, gap_start(inserted, k))
     invariant has_reached(steps, 3)
+      and moved_rows(old_size, steps) == moved_rows(old_size, old steps)
     invariant if steps.last() is some(:insert(last)) { k > 0 and last == inserted[k - 1] }
 
     proof insertion_skips(origins, gap_start(inserted, k), rows.at)
@@ -112,12 +129,13 @@ fn add_refreshes(edit steps: List<Step>, matching: Matching, is_changed: [Bool])
 
   proved require has_reached(steps, 3)
   claim replayed(old_size, steps) == refreshed_to(origins, is_changed, origins.size)
-  claim has_reached(steps, 4)
+  claim has_reached(steps, 4) and moved_rows(old_size, steps) == moved_rows(old_size, old steps)
 
   changed = stretches(is_changed.size, row => is_changed[row])
   for k, rows in changed {
     invariant replayed(old_size, steps) == refreshed_to(origins, is_changed, gap_start(changed, k))
     invariant has_reached(steps, 4)
+      and moved_rows(old_size, steps) == moved_rows(old_size, old steps)
     invariant if steps.last() is some(:refresh(last)) { k > 0 and last == changed[k - 1] }
 
     proof refresh_skips(origins, is_changed, gap_start(changed, k), rows.at)
@@ -176,13 +194,15 @@ fn stretches(size: Size, is_chosen: fn(Size) -> Bool) -> List<Rows> {
 fn add_moves(edit steps: List<Step>, matching: Matching) {
   spec old_size = matching.destinations.size
   proved require replayed(old_size, steps) == survivors(matching.destinations, 0, old_size)
-  proved require has_reached(steps, 1)
+  proved require has_reached(steps, 1) and moved_rows(old_size, steps) == []
   claim replayed(old_size, steps) == sources(matching.origins, 0, matching.origins.size)
   claim has_reached(steps, 2)
+  claim moved_rows(old_size, steps) == movers(matching.origins, matching.origins.size)
 
   (origins, destinations) = (matching.origins, matching.destinations)
   if not origins.any(origin => origin is :moved(_)) {
     proof same_order(matching)
+    proof movers_are_moved(origins, origins.size)
     return
   }
 
@@ -199,7 +219,7 @@ fn add_moves(edit steps: List<Step>, matching: Matching) {
       and settled.size == old_size + 1
       and counts_slots(slot_sizes, slots)
     invariant replayed(old_size, steps) == joined(slots, 0, slots.size)
-    invariant has_reached(steps, 2)
+    invariant has_reached(steps, 2) and moved_rows(old_size, steps) == movers(origins, new_row)
     invariant joined(settled, 0, settled.size) == sources(origins, 0, new_row)
     invariant every k in 0..slots.size {
       if is_waiting(destinations, k, new_row) {
@@ -264,6 +284,7 @@ fn add_move(edit steps: List<Step>, move: Move, old_size: ProofOnly<Size>) {
   claim if replayed(old_size, old steps) is some(cells)
       and applied(cells, :move(move)) is some(after) {
     replayed(old_size, steps) == after
+      and moved_rows(old_size, steps) == moved_rows(old_size, old steps) + [cells[move.from]]
   }
 
   if steps.last() is some(:move(last)) and last.extended(move.from, move.to) is some(longer) {

@@ -1,6 +1,7 @@
 // Carries the user's place from the old list to the new one.
 
 import ./matching { Matching }
+import ./promises { is_next_top }
 
 // The user's place in a list.
 pub data View {
@@ -39,6 +40,10 @@ pub fn View.followed(self, matching: Matching) -> View {
   }
 
   claim if matching.destinations.get(@top) is some(some(new_row)) { result.top == new_row }
+  claim if matching.destinations.get(@top) is not some(some(_)) {
+    is_next_top(matching.stayed_rows(), @top, result.top)
+  }
+
   claim 0 <= result.top < max(matching.origins.size, 1)
 
   var selection = List<Int>()
@@ -56,6 +61,11 @@ fn new_top(top: Size, matching: Matching) -> Size {
   // The top row is gone. A row that moved could take the view anywhere, so only the others count.
   var past_stayed: Size = 0
   for new_row, origin in matching.origins {
+    invariant every j in 0..new_row { matching.stayed_rows()[j] <= top }
+    invariant past_stayed <= new_row
+      and every j in past_stayed..new_row { matching.stayed_rows()[j] < 0 }
+    invariant past_stayed == 0 or matching.stayed_rows()[past_stayed - 1] >= 0
+
     :stayed(old_row) = origin else continue
     if old_row > top { return new_row }
     past_stayed = new_row + 1

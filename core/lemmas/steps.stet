@@ -226,6 +226,9 @@ proof fn slot_move_applies(slots: [List<Cell>], own: Int, anchor: Int, cell: Cel
     slots.size,
   )
 
+  claim move.from < joined(slots, 0, slots.size).size
+    and joined(slots, 0, slots.size)[move.from] == cell
+
   rest = slots.with_item_at(own, [])
   joined_around(slots, own, [], slots.size)
   joined_around(rest, anchor, slots[anchor] + [cell], slots.size)
