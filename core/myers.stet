@@ -2,7 +2,7 @@
 // linear-space form. It follows paths from both ends of a region, allowing one more edit at a time,
 // until two of them meet.
 
-import ./region { Point, Region, Split }
+import ./region { End, Point, Region, Split }
 
 // The furthest that paths from one end of a region get with a given number of edits.
 type Frontier {
@@ -15,7 +15,6 @@ type Frontier {
 // Finds the middle of a shortest path through a region, whose first rows and last rows must differ.
 // Returns none if that takes more than `budget` steps, where a step adds one edit to one path.
 pub fn split(region: Region, budget: i128, same_row: fn(Size, Size) -> Bool) -> Split? {
-  Region { from, to } = region
   (old_size, new_size) = (region.old_size(), region.new_size())
   var forward = Frontier {}, backward = Frontier {}, steps: i128 = 0
 
@@ -24,11 +23,9 @@ pub fn split(region: Region, budget: i128, same_row: fn(Size, Size) -> Bool) -> 
     steps += min(edits / 2, min(old_size, new_size)) + 1
 
     if edits % 2 == 1 {
-      forward.advance(old_size, new_size, (i, j) => same_row(from.old_row + i, from.new_row + j))
+      forward.advance(region, :top, same_row)
     } else {
-      backward.advance(old_size, new_size, (i, j) => {
-        same_row(to.old_row - 1 - i, to.new_row - 1 - j)
-      })
+      backward.advance(region, :bottom, same_row)
     }
 
     if meeting(forward, backward, region) is some(point) { return :through(point) }
@@ -39,7 +36,8 @@ pub fn split(region: Region, budget: i128, same_row: fn(Size, Size) -> Bool) -> 
 }
 
 // Gives each path one more edit, and then has it keep rows for as long as they match.
-fn Frontier.advance(edit self, old_size: Size, new_size: Size, same_row: fn(Size, Size) -> Bool) {
+inline fn Frontier.advance(edit self, region: Region, end: End, same_row: fn(Size, Size) -> Bool) {
+  (old_size, new_size) = (region.old_size(), region.new_size())
   @edits += 1
   if @edits <= new_size { @kept.push(0) }
 
@@ -50,7 +48,10 @@ fn Frontier.advance(edit self, old_size: Size, new_size: Size, same_row: fn(Size
 
     // The new edit is a removal or an insertion. At the region's edge, it takes a kept row's place.
     var kept = min(max(@kept[inserted], @kept[max(inserted - 1, 0)]), room)
-    while kept < room and same_row(removed + kept, inserted + kept) { kept += 1 }
+    while kept < room and region.matches(end, removed + kept, inserted + kept, same_row) {
+      kept += 1
+    }
+
     @kept[inserted] = kept
   }
 }

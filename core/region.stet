@@ -7,6 +7,9 @@ pub data Point { old_row: Size, new_row: Size }
 pub data Region { from: Point, to: Point }
   where from.old_row <= to.old_row and from.new_row <= to.new_row
 
+// Both searches work inward from each end of a region.
+pub type End = top | bottom
+
 // What a search learned about the longest sequence of rows that a region's two stretches share.
 pub type Split =
   | through(Point)  // One such sequence lies wholly above and below this point.
@@ -24,6 +27,20 @@ pub fn Region.new_size(self) -> Size { @to.new_row - @from.new_row }
 
 pub fn Region.contains(self, inner: Region) -> Bool {
   @from.is_at_or_above(inner.from) and inner.to.is_at_or_above(@to)
+}
+
+// Whether the rows that have `old_rows` and `new_rows` others between them and an end are the same.
+pub inline fn Region.matches(
+  self,
+  end: End,
+  old_rows: Size,
+  new_rows: Size,
+  same_row: fn(Size, Size) -> Bool,
+) -> Bool {
+  match end {
+    :top => same_row(@from.old_row + old_rows, @from.new_row + new_rows)
+    :bottom => same_row(@to.old_row - 1 - old_rows, @to.new_row - 1 - new_rows)
+  }
 }
 
 pub fn Point.is_at_or_above(self, other: Point) -> Bool {
