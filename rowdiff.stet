@@ -1,5 +1,6 @@
 // Compares two versions of a list, and gives the steps that turn the old one into the new one.
 
+import ./core/ask
 import ./core/matching { Matching }
 import ./core/promises {
   are_ordered_and_grouped, hashes_agree, removes_by_old_index, replaces_top, is_view_of,
@@ -46,6 +47,9 @@ export fn compare(
       and reinserts_nothing(screen, old_size, new_size, same_row)
   }
 
+  claim before ask.same_row(i, j, _) { i < old_size and j < new_size }
+  claim before ask.same_contents(i, j, _) { i < old_size and j < new_size }
+
   compare_hashed(old_size, new_size, view, _ => 0, _ => 0, same_row, same_contents)
 }
 
@@ -78,6 +82,11 @@ export fn compare_hashed(
     replayed(old_size, result.steps) is some(screen)
       and reinserts_nothing(screen, old_size, new_size, same_row)
   }
+
+  claim before ask.same_row(i, j, _) { i < old_size and j < new_size }
+  claim before ask.same_contents(i, j, _) { i < old_size and j < new_size }
+  claim before ask.old_hash(i, _) { i < old_size }
+  claim before ask.new_hash(j, _) { j < new_size }
 
   if view.problem(old_size) is some(problem) { fail problem }
 

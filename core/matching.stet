@@ -1,5 +1,6 @@
 // Decides which old row each new row is.
 
+import ./ask
 import ./region { Point }
 import ./search { Run, are_in_order }
 
@@ -71,6 +72,7 @@ pub fn Matching.new(
   claim result.destinations.size == old_size and result.origins.size == new_size
   claim if every run in runs { run.matches(same_row) } { result.pairs_only(same_row) }
   claim result.pairs_all(old_hash, new_hash, same_row)
+  claim before ask.same_row(i, j, _) { i < old_size and j < new_size }
 
   var matching = Matching {
     origins: List.filled(new_size, Origin.inserted),
@@ -123,8 +125,9 @@ fn Matching.pair_moved_rows(
     invariant only_lost_paired(old unpaired, unpaired, @destinations)
 
     if @origins[new_row] is not :inserted { continue }
-    edit candidates = unpaired.get(new_hash(new_row)) else continue
-    at = candidates.find_last_where(old_row => same_row(old_row, new_row)) else continue
+    edit candidates = unpaired.get(ask.new_hash(new_row, new_hash)) else continue
+    at = candidates.find_last_where(old_row => ask.same_row(old_row, new_row, same_row))
+      else continue
     old_row = candidates.remove(at)
     @origins[new_row] = :moved(old_row)
     @destinations[old_row] = new_row
@@ -156,7 +159,7 @@ fn Matching.unpaired_by(self, old_hash: fn(Size) -> u64) -> Map<u64, List<Size>>
     invariant has_only_unpaired(unpaired, @destinations, old_row)
 
     if @destinations[old_row] is none {
-      unpaired.get_or_insert(old_hash(old_row), []).push(old_row)
+      unpaired.get_or_insert(ask.old_hash(old_row, old_hash), []).push(old_row)
     }
   }
 

@@ -2,6 +2,7 @@
 // linear-space form. It follows paths from both ends of a region, allowing one more edit at a time,
 // until two of them meet.
 
+import ./ask
 import ./region { End, Point, Region, Split }
 
 // The furthest that paths from one end of a region get with a given number of edits.
@@ -15,6 +16,8 @@ type Frontier {
 // Finds the middle of a shortest path through a region, whose first rows and last rows must differ.
 // Returns none if that takes more than `budget` steps, where a step adds one edit to one path.
 pub fn split(region: Region, budget: i128, same_row: fn(Size, Size) -> Bool) -> Split? {
+  claim before ask.same_row(i, j, _) { region.has(i, j) }
+
   (old_size, new_size) = (region.old_size(), region.new_size())
   var forward = Frontier {}, backward = Frontier {}, steps: i128 = 0
 

@@ -1,5 +1,7 @@
 // Parts of the two lists, as the search for rows that stayed in order divides them.
 
+import ./ask
+
 // A place in both lists at once, just above the rows that it names.
 pub data Point { old_row: Size, new_row: Size }
 
@@ -25,6 +27,10 @@ pub fn Region.whole(old_size: Size, new_size: Size) -> Region {
 pub fn Region.old_size(self) -> Size { @to.old_row - @from.old_row }
 pub fn Region.new_size(self) -> Size { @to.new_row - @from.new_row }
 
+pub spec fn Region.has(self, old_row: Int, new_row: Int) -> Bool {
+  @from.old_row <= old_row < @to.old_row and @from.new_row <= new_row < @to.new_row
+}
+
 pub fn Region.contains(self, inner: Region) -> Bool {
   @from.is_at_or_above(inner.from) and inner.to.is_at_or_above(@to)
 }
@@ -38,8 +44,8 @@ pub inline fn Region.matches(
   same_row: fn(Size, Size) -> Bool,
 ) -> Bool {
   match end {
-    :top => same_row(@from.old_row + old_rows, @from.new_row + new_rows)
-    :bottom => same_row(@to.old_row - 1 - old_rows, @to.new_row - 1 - new_rows)
+    :top => ask.same_row(@from.old_row + old_rows, @from.new_row + new_rows, same_row)
+    :bottom => ask.same_row(@to.old_row - 1 - old_rows, @to.new_row - 1 - new_rows, same_row)
   }
 }
 

@@ -1,5 +1,6 @@
 // Finds as many rows as possible that are in the same order in both lists.
 
+import ./ask
 import ./hash_index { HashIndex }
 import ./myers
 import ./region { Point, Region, Split }
@@ -56,6 +57,10 @@ fn collect(
     every run in runs { run.matches(same_row) }
   }
 
+  claim before ask.same_row(i, j, _) { region.has(i, j) }
+  claim before ask.old_hash(i, _) { i < region.to.old_row }
+  claim before ask.new_hash(j, _) { j < region.to.new_row }
+
   head = common_head(region, same_row)
   from = region.from.down(head)
   tail = common_tail(Region { from, to: region.to }, same_row)
@@ -109,9 +114,7 @@ fn common_head(region: Region, same_row: fn(Size, Size) -> Bool) -> Size {
 
   room = min(region.old_size(), region.new_size())
   var size: Size = 0
-  while size < room and same_row(region.from.old_row + size, region.from.new_row + size) {
-    size += 1
-  }
+  while size < room and region.matches(:top, size, size, same_row) { size += 1 }
 
   size
 }
@@ -122,9 +125,7 @@ fn common_tail(region: Region, same_row: fn(Size, Size) -> Bool) -> Size {
 
   room = min(region.old_size(), region.new_size())
   var size: Size = 0
-  while size < room and same_row(region.to.old_row - 1 - size, region.to.new_row - 1 - size) {
-    size += 1
-  }
+  while size < room and region.matches(:bottom, size, size, same_row) { size += 1 }
 
   size
 }

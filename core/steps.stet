@@ -1,5 +1,6 @@
 // Turns a matching into steps that a screen can apply one after another.
 
+import ./ask
 import ./matching { Matching, Origin }
 import ./promises { are_ordered_and_grouped, may_follow, removes_by_old_index, stage, stayed_rows }
 import ./screen { Cell, applied, moved_rows, new_rows, old_rows, picked_up, replayed }
@@ -113,8 +114,17 @@ fn add_insertions(edit steps: List<Step>, matching: Matching) {
 
 // For each new row, whether it comes from an old row that has other contents.
 fn changed_rows(origins: [Origin], same_contents: fn(Size, Size) -> Bool) -> List<Bool> {
+  claim result.size == origins.size
+  claim every j, origin in origins {
+    if origin is :inserted { not result[j] }
+  }
+
+  claim every j, origin in origins {
+    if origin.old_row() is some(i) { result[j] != same_contents(i, j) }
+  }
+
   List.filled_by(origins.size, row => {
-    origins[row].old_row() is some(old_row) and not same_contents(old_row, row)
+    origins[row].old_row() is some(old_row) and not ask.same_contents(old_row, row, same_contents)
   })
 }
 

@@ -170,11 +170,38 @@ static void test_a_callback_that_contradicts_itself_is_named(void) {
   CHECK(strstr(rowdiff_stopped(), "same_row changed its answer"));
 }
 
+// These check their indexes as the others do, and then answer at random.
+static bool fickle_answer(void *lists, int64_t old_row, int64_t new_row) {
+  return same_row(lists, old_row, new_row) != (rand() % 50 == 0);
+}
+
+static uint64_t fickle_hash(void *list, int64_t row) { return hash_of(list, row) + rand() % 2; }
+
+static rowdiff_TryStatus try_fickle(rowdiff_Heap *heap, Lists *lists) {
+  rowdiff_View view = {0};
+  return rowdiff_TRY(heap, rowdiff_compare_hashed(lists->old.size, lists->new.size, &view,
+                                                  fickle_hash, &lists->old, fickle_hash, &lists->new,
+                                                  fickle_answer, lists, fickle_answer, lists));
+}
+
+static void test_a_fickle_callback_is_only_asked_about_real_rows(void) {
+  for (int round = 0; round < 2000; round++) {
+    int identities = 1 + rand() % 300;
+    Lists lists = {random_list(identities), random_list(identities)};
+    rowdiff_Heap heap = {0};
+    rowdiff_TryStatus status = try_fickle(&heap, &lists);
+    if (status == rowdiff_PANICKED) CHECK(strstr(rowdiff_stopped(), "same_row changed its answer"));
+    else CHECK(status == rowdiff_RETURNED);
+    rowdiff_free_heap(&heap);
+  }
+}
+
 int main(void) {
   srand(1);
   test_random_lists();
   test_the_view_is_followed_or_refused();
   test_a_call_that_stops_can_be_survived();
   test_a_callback_that_contradicts_itself_is_named();
+  test_a_fickle_callback_is_only_asked_about_real_rows();
   puts("The C tests passed.");
 }

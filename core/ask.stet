@@ -1,0 +1,14 @@
+// The only code that calls the C program's callbacks. A claim can't name a callback, so the rule
+// that they're only asked about rows that exist is about the calls of these functions. It wouldn't
+// see a call that went around them.
+
+pub fn same_row(old_row: Size, new_row: Size, callback: fn(Size, Size) -> Bool) -> Bool {
+  callback(old_row, new_row)
+}
+
+pub fn same_contents(old_row: Size, new_row: Size, callback: fn(Size, Size) -> Bool) -> Bool {
+  callback(old_row, new_row)
+}
+
+pub fn old_hash(old_row: Size, callback: fn(Size) -> u64) -> u64 { callback(old_row) }
+pub fn new_hash(new_row: Size, callback: fn(Size) -> u64) -> u64 { callback(new_row) }
