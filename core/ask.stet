@@ -2,6 +2,9 @@
 // that they're only asked about rows that exist is about the calls of these functions. It wouldn't
 // see a call that went around them.
 
+// Whether an old row and a new one have the same identity.
+pub type SameRow = fn(Size, Size) -> Bool
+
 pub fn same_row(old_row: Size, new_row: Size, callback: fn(Size, Size) -> Bool) -> Bool {
   callback(old_row, new_row)
 }

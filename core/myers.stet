@@ -2,8 +2,13 @@
 // linear-space form. It follows paths from both ends of a region, allowing one more edit at a time,
 // until two of them meet.
 
-import ./ask
+import ./ask { SameRow }
+import ./longest {
+  between, beyond, grows, is_next_pair, loses_nothing, near, pairs_add_up, steps_back,
+}
 import ./region { End, Point, Region, Split }
+
+part lemmas/myers
 
 // The furthest that paths from one end of a region get with a given number of edits.
 type Frontier {
@@ -13,54 +18,128 @@ type Frontier {
   kept: List<Size> = [0],
 }
 
+type Search { forward: Frontier = Frontier {}, backward: Frontier = Frontier {} }
+
+// The region has rows of both lists, and its first rows differ, as do its last.
+pub spec fn is_trimmed(region: Region, same_row: SameRow) -> Bool {
+  region.old_size() > 0
+    and region.new_size() > 0
+    and not is_next_pair(region, :top, 0, 0, same_row)
+    and not is_next_pair(region, :bottom, 0, 0, same_row)
+}
+
 // Finds the middle of a shortest path through a region, whose first rows and last rows must differ.
 // Returns none if that takes more than `budget` steps, where a step adds one edit to one path.
-pub fn split(region: Region, budget: i128, same_row: fn(Size, Size) -> Bool) -> Split? {
+pub fn split(region: Region, budget: i128, same_row: SameRow) -> Split? {
+  claim if is_trimmed(region, same_row) and result is some(found) {
+    loses_nothing(found, region, same_row)
+  } by {
+    starts_on_track(region, same_row)
+  }
+
   claim before ask.same_row(i, j, _) { region.has(i, j) }
 
-  (old_size, new_size) = (region.old_size(), region.new_size())
-  var forward = Frontier {}, backward = Frontier {}, steps: i128 = 0
+  var search = Search {}
+  search.run(region, budget, same_row)
+}
 
+fn Search.run(edit self, region: Region, budget: i128, same_row: SameRow) -> Split? {
+  proved require @edits() == 0
+  claim if (old self).is_on_track(region, same_row) and result is not some(:through(_)) {
+    @is_on_track(region, same_row)
+  }
+
+  claim if (old self).is_on_track(region, same_row) and result is some(found) {
+    loses_nothing(found, region, same_row)
+  }
+
+  (old_size, new_size) = (region.old_size(), region.new_size())
+  var steps: i128 = 0
   for edits in 1..old_size + new_size {
+    invariant @edits() == edits - 1
+
     if steps > budget { return none }
     steps += min(edits / 2, min(old_size, new_size)) + 1
-
-    if edits % 2 == 1 {
-      forward.advance(region, :top, same_row)
-    } else {
-      backward.advance(region, :bottom, same_row)
-    }
-
-    if meeting(forward, backward, region) is some(point) { return :through(point) }
+    if @add_edit(region, same_row) is some(point) { return :through(point) }
   }
 
   // The only path left removes every old row and inserts every new one.
   :nothing_shared
 }
 
+spec fn Search.edits(self) -> Int { @forward.edits + @backward.edits }
+
+// Advances the two ends by turns, and returns where they meet, if they now do.
+fn Search.add_edit(edit self, region: Region, same_row: SameRow) -> Point? {
+  claim @edits() == (old self).edits() + 1
+  claim if (old self).is_on_track(region, same_row) {
+    match result {
+      none => @is_on_track(region, same_row)
+      some(point) => loses_nothing(:through(point), region, same_row)
+    }
+  } by {
+    meeting_decides(self, region, result, same_row)
+  }
+
+  if @forward.edits == @backward.edits {
+    @forward.advance(region, :top, same_row)
+  } else {
+    @backward.advance(region, :bottom, same_row)
+  }
+
+  meeting(@forward, @backward, region)
+}
+
 // Gives each path one more edit, and then has it keep rows for as long as they match.
-inline fn Frontier.advance(edit self, region: Region, end: End, same_row: fn(Size, Size) -> Bool) {
-  (old_size, new_size) = (region.old_size(), region.new_size())
+inline fn Frontier.advance(edit self, region: Region, end: End, same_row: SameRow) {
+  claim @edits == old @edits + 1
+  claim if (old self).is_furthest(region, end, same_row) { @is_furthest(region, end, same_row) }
+
   @edits += 1
-  if @edits <= new_size { @kept.push(0) }
+  if @edits <= region.new_size() { @kept.push(0) }
 
   // Going backward leaves the entry before this one as the last round wrote it.
-  for inserted in reverse max(0, @edits - old_size)..@kept.size {
-    removed = @edits - inserted
-    room = min(old_size - removed, new_size - inserted)
-
-    // The new edit is a removal or an insertion. At the region's edge, it takes a kept row's place.
-    var kept = min(max(@kept[inserted], @kept[max(inserted - 1, 0)]), room)
-    while kept < room and region.matches(end, removed + kept, inserted + kept, same_row) {
-      kept += 1
-    }
-
-    @kept[inserted] = kept
+  for inserted in reverse max(0, @edits - region.old_size())..@kept.size {
+    edits = Edits { removed: @edits - inserted, inserted }
+    @kept[inserted] =
+      edits.furthest(region, end, @kept[inserted], @kept[max(inserted - 1, 0)], same_row)
   }
+}
+
+data Edits { removed: Int, inserted: Int }
+
+// The most rows that a path with these edits keeps, given those with one edit less.
+inline fn Edits.furthest(
+  self,
+  region: Region,
+  end: End,
+  before_removal: Size,
+  before_insertion: Size,
+  same_row: SameRow,
+) -> Size {
+  claim if follows(region, end, @removed, @inserted, before_removal, before_insertion, same_row) {
+    keeps_most(region, end, @removed, @inserted, result, same_row)
+  } by {
+    slide_keeps_most(
+      region, end, @removed, @inserted, before_removal, before_insertion, result, same_row,
+    )
+  }
+
+  room = min(region.old_size() - @removed, region.new_size() - @inserted)
+
+  // The new edit is a removal or an insertion. At the region's edge, it takes a kept row's place.
+  var kept = min(max(before_removal, before_insertion), room)
+  while kept < room and region.matches(end, @removed + kept, @inserted + kept, same_row) {
+    kept += 1
+  }
+
+  kept
 }
 
 // Returns the end of a forward path that has reached or passed a backward one on its diagonal.
 fn meeting(forward: Frontier, backward: Frontier, region: Region) -> Point? {
+  claim is_meeting(result, forward, backward, region)
+
   // Every row that a whole path doesn't keep is an edit, and it keeps as many from each list.
   twice_kept = region.old_size() + region.new_size() - forward.edits - backward.edits
   if twice_kept % 2 != 0 { return none }
