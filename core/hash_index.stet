@@ -5,8 +5,11 @@
 // ordered. It's Hunt and Szymanski's algorithm, run from both ends as Hirschberg does, so that it
 // needs no memory for each pair. Both ways keep as many rows as possible.
 
-import ./ask
-import ./region { Point, Region, Split }
+import ./ask { SameRow }
+import ./longest { beyond, grows, is_next_pair, is_pair, loses_nothing, near, steps_back }
+import ./region { End, Point, Region, Split }
+
+part lemmas/hash_split
 
 // For each new row of a region, the old rows there that have its hash.
 pub type HashIndex {
@@ -44,6 +47,20 @@ spec fn are_sorted(rows: [HashedRow]) -> Bool {
   every b in 0..rows.size {
     every a in 0..b {
       rows[a].hash < rows[b].hash or (rows[a].hash == rows[b].hash and rows[a].row < rows[b].row)
+    }
+  }
+}
+
+// The old row is in the new row's group.
+pub spec fn HashIndex.lists(self, old_row: Int, new_row: Int) -> Bool {
+  @groups.get(new_row - @region.from.new_row) is some(group)
+    and any k in group.start..min(group.end, @old_rows.size) { @old_rows[k].row == old_row }
+}
+
+pub spec fn HashIndex.lists_all_pairs(self, region: Region, same_row: SameRow) -> Bool {
+  every j in region.from.new_row..region.to.new_row {
+    every i in region.from.old_row..region.to.old_row {
+      if is_pair(i, j, same_row) { @lists(i, j) }
     }
   }
 }
@@ -130,34 +147,139 @@ pub fn HashIndex.pairs(self, region: Region) -> i128 {
 }
 
 // Splits a region between the halves of its new rows. Its first rows and last rows must differ.
-pub fn HashIndex.split(self, region: Region, same_row: fn(Size, Size) -> Bool) -> Split {
+pub fn HashIndex.split(self, region: Region, same_row: SameRow) -> Split {
+  claim if @lists_all_pairs(region, same_row) { loses_nothing(result, region, same_row) }
   claim before ask.same_row(i, j, _) { region.has(i, j) }
 
-  Region { from, to } = region
-  middle = to.new_row - region.new_size() / 2
+  rows_below = region.new_size() / 2
+  rows_above = region.new_size() - rows_below
+  above = @needed_from(region, :top, rows_above, same_row)
+  below = @needed_from(region, :bottom, rows_below, same_row)
+  best_split(above, below, region, rows_above)
+}
 
-  // At index k, each has the fewest old rows from its end that share k rows with its half.
-  var above: List<Size> = [0], below: List<Size> = [0]
-  for new_row in from.new_row..middle {
-    for old in reverse @candidates(new_row, region) {
-      if ask.same_row(old.row, new_row, same_row) {
-        add_match(edit above, old.row + 1 - from.old_row)
-      }
-    }
+// At index k, the result has the fewest old rows from one end that share k rows with the first
+// `new_rows` from that end.
+inline fn HashIndex.needed_from(
+  self,
+  region: Region,
+  end: End,
+  new_rows: Size,
+  same_row: SameRow,
+) -> List<Size> {
+  proved require new_rows <= region.new_size()
+  claim are_rising(result)
+  claim if @lists_all_pairs(region, same_row) {
+    are_needed(result, region, end, new_rows, same_row)
   }
 
-  for new_row in reverse middle..to.new_row {
-    for old in @candidates(new_row, region) {
-      if ask.same_row(old.row, new_row, same_row) { add_match(edit below, to.old_row - old.row) }
-    }
+  var needed: List<Size> = [0]
+  for j in 0..new_rows {
+    invariant are_rising(needed)
+
+    add_new_row(
+      edit needed,
+      @candidates(new_row_at(region, end, j), region),
+      region,
+      end,
+      j,
+      same_row,
+    )
   }
 
+  needed
+}
+
+inline fn new_row_at(region: Region, end: End, j: Size) -> Int {
+  if end is :top { region.from.new_row + j } else { region.to.new_row - 1 - j }
+}
+
+// Takes in the new row that has `j` others between it and the end.
+inline fn add_new_row(
+  edit needed: List<Size>,
+  candidates: [HashedRow],
+  region: Region,
+  end: End,
+  j: Size,
+  same_row: SameRow,
+) {
+  proved require are_rising(needed) and are_inside(candidates, region) and j < region.new_size()
+  claim are_rising(needed)
+  claim if has_all_pairs(candidates, region, end, j, same_row)
+      and are_needed(old needed, region, end, j, same_row) {
+    is_swept(needed, region, end, j, swept_to(candidates, candidates.size, region, end), same_row)
+  }
+
+  claim if has_all_pairs(candidates, region, end, j, same_row)
+      and are_needed(old needed, region, end, j, same_row) {
+    are_needed(needed, region, end, j + 1, same_row)
+  } by {
+    sweep_ends(needed, candidates, region, end, j, same_row)
+  }
+
+  for k in 0..candidates.size {
+    invariant are_rising(needed)
+
+    try_candidate(edit needed, candidates, k, region, end, j, same_row)
+  }
+}
+
+inline fn try_candidate(
+  edit needed: List<Size>,
+  candidates: [HashedRow],
+  k: Size,
+  region: Region,
+  end: End,
+  j: Size,
+  same_row: SameRow,
+) {
+  proved require are_rising(needed)
+    and are_inside(candidates, region)
+    and j < region.new_size()
+    and k < candidates.size
+  claim are_rising(needed)
+  claim if has_all_pairs(candidates, region, end, j, same_row)
+      and is_swept(old needed, region, end, j, swept_to(candidates, k, region, end), same_row) {
+    is_swept(needed, region, end, j, swept_to(candidates, k + 1, region, end), same_row)
+  } by {
+    sweep_goes_on(old needed, needed, candidates, k, region, end, j, same_row)
+  }
+
+  i = match end {
+    :top => candidates[candidates.size - 1 - k].row - region.from.old_row
+    :bottom => region.to.old_row - 1 - candidates[k].row
+  }
+
+  if region.matches(end, i, j, same_row) { add_match(edit needed, i + 1) }
+}
+
+// Shares the old rows out between the two halves, so that they keep as many as they can.
+fn best_split(above: [Size], below: [Size], region: Region, rows_above: Size) -> Split {
+  proved require are_rising(above) and are_rising(below)
+  claim is_best(result, above, below, region, rows_above)
+
+  middle = region.from.new_row + rows_above
   var best = Split.nothing_shared, most_kept = 0, kept_below = below.size - 1
   for kept_above, needed in above {
+    invariant 0 <= most_kept <= kept_by(best, above, below, region)
+    invariant if best is :through(point) { is_between_halves(point, region, rows_above) }
+    invariant kept_below < below.size
+    invariant every b in kept_below + 1..below.size {
+      b < 0 or (kept_above > 0 and above[kept_above - 1] + below[b] > region.old_size())
+    }
+
+    invariant every a in 0..kept_above {
+      every b in 0..below.size {
+        if above[a] + below[b] <= region.old_size() { a + b <= most_kept }
+      }
+    }
+
     while needed + below[kept_below] > region.old_size() { kept_below -= 1 }
     if kept_above + kept_below > most_kept {
       most_kept = kept_above + kept_below
-      best = :through(Point { old_row: from.old_row + needed, new_row: middle })
+      best = :through(Point { old_row: region.from.old_row + needed, new_row: middle })
+      proof counts_up_to(above, needed)
+      proof counts_up_to(below, region.old_size() - needed)
     }
   }
 
@@ -166,7 +288,12 @@ pub fn HashIndex.split(self, region: Region, same_row: fn(Size, Size) -> Bool) -
 
 // The old rows in a region that have a new row's hash, from top to bottom.
 fn HashIndex.candidates(self, new_row: Size, region: Region) -> [HashedRow] {
-  claim every old in result { region.from.old_row <= old.row < region.to.old_row }
+  claim are_inside(result, region)
+  claim every i in region.from.old_row..region.to.old_row {
+    if @lists(i, new_row) {
+      any old in result { old.row == i }
+    }
+  }
 
   group = @groups[new_row - @region.from.new_row]
   rows = @old_rows[group.start..group.end]
@@ -177,6 +304,12 @@ fn HashIndex.candidates(self, new_row: Size, region: Region) -> [HashedRow] {
 // Notes that the latest new row matches the old row that's `distance` rows from the region's end. A
 // row's furthest match has to come first, or its own matches would count as a sequence.
 fn add_match(edit needed: List<Size>, distance: Size) {
+  proved require are_rising(needed) and distance > 0
+  claim are_rising(needed)
+  claim takes_in(old needed, needed, distance) by {
+    match_is_taken_in(old needed, needed, distance)
+  }
+
   if needed[needed.size - 1] < distance {
     needed.push(distance)
   } else {
