@@ -43,6 +43,14 @@ spec fn Group.is_up_to(self, rows: [HashedRow], hash: Int) -> Bool {
     and every k in 0..@end { rows[k].hash <= hash }
 }
 
+spec fn have_one_hash(rows: [HashedRow]) -> Bool {
+  every a in rows {
+    every b in rows {
+      if a.row == b.row { a.hash == b.hash }
+    }
+  }
+}
+
 spec fn are_sorted(rows: [HashedRow]) -> Bool {
   every b in 0..rows.size {
     every a in 0..b {
@@ -55,6 +63,19 @@ spec fn are_sorted(rows: [HashedRow]) -> Bool {
 pub spec fn HashIndex.lists(self, old_row: Int, new_row: Int) -> Bool {
   @groups.get(new_row - @region.from.new_row) is some(group)
     and any k in group.start..min(group.end, @old_rows.size) { @old_rows[k].row == old_row }
+}
+
+// Each new row's group has all of the old rows with its hash.
+pub spec fn HashIndex.is_complete(
+  self,
+  old_hash: fn(Size) -> u64,
+  new_hash: fn(Size) -> u64,
+) -> Bool {
+  every j in @region.from.new_row..@region.to.new_row {
+    every i in @region.from.old_row..@region.to.old_row {
+      if old_hash(i) == new_hash(j) { @lists(i, j) }
+    }
+  }
 }
 
 pub spec fn HashIndex.lists_all_pairs(self, region: Region, same_row: SameRow) -> Bool {
@@ -70,6 +91,7 @@ pub fn HashIndex.new(
   old_hash: fn(Size) -> u64,
   new_hash: fn(Size) -> u64,
 ) -> HashIndex {
+  claim result.covers(region) and result.is_complete(old_hash, new_hash)
   claim before ask.old_hash(i, _) { i < region.to.old_row }
   claim before ask.new_hash(j, _) { j < region.to.new_row }
 
@@ -82,7 +104,14 @@ pub fn HashIndex.new(
 pub fn HashIndex.empty() -> HashIndex { HashIndex {} }
 
 fn sorted_by_hash(from: Size, to: Size, hash: fn(Size) -> u64) -> List<HashedRow> {
-  claim are_sorted(result)
+  claim are_sorted(result) and result.size == to - from
+  claim every each in result {
+    from <= each.row < to and each.hash == Int.wrap(hash(each.row))
+  }
+
+  claim every row in from..to {
+    any each in result { each.row == row }
+  }
 
   var rows =
     List.filled_by(to - from, i => HashedRow { hash: Int.wrap(hash(from + i)), row: from + i })
@@ -97,6 +126,8 @@ fn sort_by_hash(edit rows: List<HashedRow>) {
     are_sorted(rows)
   }
 
+  claim is_permutation(rows, old rows)
+
   rows.sort_by_int(row => row.hash)
 }
 
@@ -106,6 +137,12 @@ fn groups_for(old_rows: [HashedRow], new_rows: [HashedRow], first_row: Size) -> 
     every group in result { group.goes_down(old_rows) }
   }
 
+  claim if are_sorted(old_rows) and are_sorted(new_rows) and have_one_hash(new_rows) {
+    every new in new_rows {
+      result.get(new.row - first_row) is some(group) and group.has_hash(old_rows, new.hash)
+    }
+  }
+
   spec is_sorted = are_sorted(old_rows) and are_sorted(new_rows)
   var group = Group { start: 0, end: 0 }, groups = List.filled(new_rows.size, group)
   for k, new in new_rows {
@@ -113,6 +150,12 @@ fn groups_for(old_rows: [HashedRow], new_rows: [HashedRow], first_row: Size) -> 
     invariant if is_sorted and k > 0 { group.has_hash(old_rows, new_rows[k - 1].hash) }
     invariant if is_sorted {
       every each in groups { each.goes_down(old_rows) }
+    }
+
+    invariant if is_sorted and have_one_hash(new_rows) {
+      every done in new_rows[..k] {
+        groups.get(done.row - first_row) is some(each) and each.has_hash(old_rows, done.hash)
+      }
     }
 
     group = next_group(old_rows, new.hash, group)

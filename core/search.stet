@@ -2,7 +2,9 @@
 
 import ./ask
 import ./hash_index { HashIndex }
+import ./longest { between, is_next_pair, longest, loses_nothing, pairs_add_up }
 import ./myers
+import ./promises { hashes_agree }
 import ./region { Point, Region, Split }
 
 // Rows that follow one another in both lists.
@@ -26,6 +28,8 @@ pub spec fn Run.matches(self, same_row: fn(Size, Size) -> Bool) -> Bool {
   }
 }
 
+pub spec fn rows_in(runs: [Run]) -> Int { runs.sum(run => run.size) }
+
 // Returns a longest common subsequence of the two lists, from top to bottom.
 pub fn rows_in_order(
   old_size: Size,
@@ -36,6 +40,9 @@ pub fn rows_in_order(
 ) -> List<Run> {
   claim are_in_order(result, Point { old_row: old_size, new_row: new_size })
   claim every run in result { run.matches(same_row) }
+  claim if hashes_agree(old_size, new_size, old_hash, new_hash, same_row) {
+    rows_in(result) >= longest(0, 0, old_size, new_size, same_row)
+  }
 
   var runs = List<Run>(), index = HashIndex.empty()
   collect(edit runs, Region.whole(old_size, new_size), edit index, old_hash, new_hash, same_row)
@@ -55,6 +62,12 @@ fn collect(
   claim if are_in_order(old runs, region.from) { are_in_order(runs, region.to) }
   claim if every run in old runs { run.matches(same_row) } {
     every run in runs { run.matches(same_row) }
+  }
+
+  claim if (old index).is_complete(old_hash, new_hash) { index.is_complete(old_hash, new_hash) }
+  claim if (old index).is_complete(old_hash, new_hash)
+      and hashes_agree(region.to.old_row, region.to.new_row, old_hash, new_hash, same_row) {
+    rows_in(runs) >= rows_in(old runs) + between(region.from, region.to, same_row)
   }
 
   claim before ask.same_row(i, j, _) { region.has(i, j) }
@@ -95,6 +108,13 @@ fn split(
   new_hash: fn(Size) -> u64,
   same_row: fn(Size, Size) -> Bool,
 ) -> Split {
+  claim if (old index).is_complete(old_hash, new_hash) { index.is_complete(old_hash, new_hash) }
+  claim if (old index).is_complete(old_hash, new_hash)
+      and hashes_agree(region.to.old_row, region.to.new_row, old_hash, new_hash, same_row)
+      and myers.is_trimmed(region, same_row) {
+    loses_nothing(result, region, same_row)
+  }
+
   is_indexed = index.covers(region)
   row_cost = index_cost * (region.new_size() + if is_indexed { 0 } else { region.old_size() })
   if myers.split(region, row_cost, same_row) is some(found) { return found }
@@ -111,6 +131,20 @@ fn split(
 fn common_head(region: Region, same_row: fn(Size, Size) -> Bool) -> Size {
   claim result <= min(region.old_size(), region.new_size())
   claim Run { start: region.from, size: result }.matches(same_row)
+  claim result == min(region.old_size(), region.new_size())
+    or not is_next_pair(region, :top, result, result, same_row)
+  claim between(region.from, region.to, same_row)
+      == result + between(region.from.down(result), region.to, same_row) by {
+    pairs_add_up(
+      region,
+      :bottom,
+      region.old_size() - result,
+      region.new_size() - result,
+      0,
+      result,
+      same_row,
+    )
+  }
 
   room = min(region.old_size(), region.new_size())
   var size: Size = 0
@@ -122,6 +156,20 @@ fn common_head(region: Region, same_row: fn(Size, Size) -> Bool) -> Size {
 fn common_tail(region: Region, same_row: fn(Size, Size) -> Bool) -> Size {
   claim result <= min(region.old_size(), region.new_size())
   claim Run { start: region.to.up(result), size: result }.matches(same_row)
+  claim result == min(region.old_size(), region.new_size())
+    or not is_next_pair(region, :bottom, result, result, same_row)
+  claim between(region.from, region.to, same_row)
+      == result + between(region.from, region.to.up(result), same_row) by {
+    pairs_add_up(
+      region,
+      :top,
+      region.old_size() - result,
+      region.new_size() - result,
+      0,
+      result,
+      same_row,
+    )
+  }
 
   room = min(region.old_size(), region.new_size())
   var size: Size = 0
