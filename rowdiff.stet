@@ -4,7 +4,7 @@ import ./core/ask
 import ./core/matching { Matching }
 import ./core/promises {
   are_ordered_and_grouped, hashes_agree, removes_by_old_index, replaces_top, is_view_of,
-  keeps_place, reinserts_nothing, shows_new_list,
+  keeps_place, leaves_most_in_place, reinserts_nothing, shows_new_list,
 }
 import ./core/screen { moved_rows, replayed }
 import ./core/search
@@ -47,6 +47,10 @@ export fn compare(
       and reinserts_nothing(screen, old_size, new_size, same_row)
   }
 
+  claim if succeeds {
+    leaves_most_in_place(old_size, new_size, result.steps, same_row)
+  }
+
   claim before ask.same_row(i, j, _) { i < old_size and j < new_size }
   claim before ask.same_contents(i, j, _) { i < old_size and j < new_size }
 
@@ -81,6 +85,10 @@ export fn compare_hashed(
   claim if succeeds and hashes_agree(old_size, new_size, old_hash, new_hash, same_row) {
     replayed(old_size, result.steps) is some(screen)
       and reinserts_nothing(screen, old_size, new_size, same_row)
+  }
+
+  claim if succeeds and hashes_agree(old_size, new_size, old_hash, new_hash, same_row) {
+    leaves_most_in_place(old_size, new_size, result.steps, same_row)
   }
 
   claim before ask.same_row(i, j, _) { i < old_size and j < new_size }

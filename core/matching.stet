@@ -2,7 +2,7 @@
 
 import ./ask
 import ./region { Point }
-import ./search { Run, are_in_order }
+import ./search { Run, are_in_order, rows_in }
 
 // Where a row of the new list comes from, with its index in the old list.
 pub type Origin = inserted | stayed(Size) | moved(Size)
@@ -37,6 +37,8 @@ pub spec fn Matching.stayed_rows(self) -> List<Int> {
   @origins.map(origin => if origin is :stayed(old_row) { Int(old_row) } else { -1 })
 }
 
+pub spec fn Matching.stayed_count(self) -> Int { @origins.count(origin => origin is :stayed(_)) }
+
 pub spec fn Matching.pairs_only(self, same_row: fn(Size, Size) -> Bool) -> Bool {
   every j, origin in @origins {
     if origin.old_row() is some(i) { same_row(i, j) }
@@ -70,6 +72,7 @@ pub fn Matching.new(
 ) -> Matching {
   proved require are_in_order(runs, Point { old_row: old_size, new_row: new_size })
   claim result.destinations.size == old_size and result.origins.size == new_size
+  claim result.stayed_count() == rows_in(runs)
   claim if every run in runs { run.matches(same_row) } { result.pairs_only(same_row) }
   claim result.pairs_all(old_hash, new_hash, same_row)
   claim before ask.same_row(i, j, _) { i < old_size and j < new_size }
@@ -81,8 +84,9 @@ pub fn Matching.new(
 
   for k, run in runs {
     invariant if k < runs.size { matching.is_above(runs[k].start) }
+    invariant matching.stayed_count() == rows_in(runs[..k])
 
-    for offset in 0..run.size { matching.keep(run.start.down(offset)) }
+    matching.keep_run(run)
   }
 
   var unpaired = matching.unpaired_by(old_hash)
@@ -96,8 +100,28 @@ spec fn Matching.is_above(self, point: Point) -> Bool {
   }
 }
 
+fn Matching.keep_run(edit self, run: Run) {
+  proved require @is_above(run.start)
+  claim @destinations.size == old @destinations.size and @origins.size == old @origins.size
+  claim @stayed_count() == (old self).stayed_count() + run.size
+  claim every j, origin in @origins {
+    if run.start.new_row <= j < run.start.new_row + run.size {
+      origin is :stayed(i) and i - run.start.old_row == j - run.start.new_row
+    } else {
+      origin == (old @origins)[j]
+    }
+  }
+
+  for offset in 0..run.size {
+    invariant @stayed_count() == (old self).stayed_count() + offset
+
+    @keep(run.start.down(offset))
+  }
+}
+
 fn Matching.keep(edit self, row: Point) {
   proved require @is_above(row)
+  claim @stayed_count() == (old self).stayed_count() + 1
 
   @origins[row.new_row] = :stayed(row.old_row)
   @destinations[row.old_row] = row.new_row
@@ -112,6 +136,7 @@ fn Matching.pair_moved_rows(
 ) {
   proved require has_only_unpaired(unpaired, @destinations, 0)
   claim @destinations.size == old @destinations.size and @origins.size == old @origins.size
+  claim @stayed_count() == (old self).stayed_count()
   claim if (old self).pairs_only(same_row) { @pairs_only(same_row) }
   claim only_lost_paired(old unpaired, unpaired, @destinations)
   claim every i, destination in @destinations {

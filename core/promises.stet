@@ -1,7 +1,8 @@
 // The terms of the claims on `compare` and `compare_hashed`. They only speak of the screen that the
 // steps lead to and of the callbacks' answers, and not of how the library found the steps.
 
-import ./screen { Cell, replayed }
+import ./longest { longest }
+import ./screen { Cell, moved_rows, replayed }
 import ./steps { Move, Step }
 import ./view { View }
 
@@ -41,6 +42,20 @@ pub spec fn reinserts_nothing(
       if is_removed(cells, i) and cells[j] is :inserted(_) { not same_row(i, j) }
     }
   }
+}
+
+pub spec fn kept_count(cells: [Cell]) -> Int { cells.count(cell => cell is not :inserted(_)) }
+
+// The steps keep a longest common subsequence's worth of rows without moving them.
+pub spec fn leaves_most_in_place(
+  old_size: Size,
+  new_size: Size,
+  steps: [Step],
+  same_row: fn(Size, Size) -> Bool,
+) -> Bool {
+  replayed(old_size, steps) is some(cells)
+    and kept_count(cells) - moved_rows(old_size, steps).size
+      >= longest(0, 0, old_size, new_size, same_row)
 }
 
 // Rows with the same identity have the same hash.

@@ -2,7 +2,9 @@
 
 import ./ask
 import ./matching { Matching, Origin }
-import ./promises { are_ordered_and_grouped, may_follow, removes_by_old_index, stage, stayed_rows }
+import ./promises {
+  are_ordered_and_grouped, kept_count, may_follow, removes_by_old_index, stage, stayed_rows,
+}
 import ./screen { Cell, applied, moved_rows, new_rows, old_rows, picked_up, replayed }
 import ./totals { Totals }
 
@@ -56,6 +58,16 @@ pub fn steps_for(matching: Matching, same_contents: fn(Size, Size) -> Bool) -> L
       and stayed_rows(cells, moved_rows(matching.destinations.size, result))
         == matching.stayed_rows() by {
     only_movers_moved(matching, replayed(matching.destinations.size, result) else [])
+  }
+
+  claim replayed(matching.destinations.size, result) is some(cells)
+      and kept_count(cells) - moved_rows(matching.destinations.size, result).size
+        == matching.stayed_count() by {
+    kept_rows_add_up(
+      matching.origins,
+      replayed(matching.destinations.size, result) else [],
+      matching.origins.size,
+    )
   }
 
   claim are_ordered_and_grouped(result)

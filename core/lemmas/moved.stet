@@ -45,3 +45,14 @@ proof fn only_movers_moved(matching: Matching, cells: [Cell]) {
 
   prove every j in 0..cells.size { stayed_rows(cells, moved)[j] == matching.stayed_rows()[j] }
 }
+
+// Each kept row either moved or stayed.
+proof fn kept_rows_add_up(origins: [Origin], cells: [Cell], end: Int) {
+  require 0 <= end <= origins.size, cells.size == origins.size
+  require every j, origin in origins { (origin is :inserted) == (cells[j] is :inserted(_)) }
+  decreases end
+  claim kept_count(cells[..end])
+    == movers(origins, end).size + origins[..end].count(origin => origin is :stayed(_))
+
+  if end > 0 { kept_rows_add_up(origins, cells, end - 1) }
+}
