@@ -1,10 +1,11 @@
 // Compares two versions of a list, and gives the steps that turn the old one into the new one.
 
 import ./core/ask
+import ./core/fewest { no_steps_move_fewer }
 import ./core/matching { Matching }
 import ./core/promises {
   are_ordered_and_grouped, hashes_agree, removes_by_old_index, replaces_top, is_view_of,
-  keeps_place, leaves_most_in_place, reinserts_nothing, shows_new_list,
+  keeps_place, leaves_most_in_place, moves_fewest, reinserts_nothing, shows_new_list,
 }
 import ./core/screen { moved_rows, replayed }
 import ./core/search
@@ -51,6 +52,7 @@ export fn compare(
     leaves_most_in_place(old_size, new_size, result.steps, same_row)
   }
 
+  claim if succeeds { moves_fewest(old_size, new_size, result.steps, same_row) }
   claim before ask.same_row(i, j, _) { i < old_size and j < new_size }
   claim before ask.same_contents(i, j, _) { i < old_size and j < new_size }
 
@@ -89,6 +91,12 @@ export fn compare_hashed(
 
   claim if succeeds and hashes_agree(old_size, new_size, old_hash, new_hash, same_row) {
     leaves_most_in_place(old_size, new_size, result.steps, same_row)
+  }
+
+  claim if succeeds and hashes_agree(old_size, new_size, old_hash, new_hash, same_row) {
+    moves_fewest(old_size, new_size, result.steps, same_row)
+  } by {
+    no_steps_move_fewer(old_size, new_size, result.steps, same_row)
   }
 
   claim before ask.same_row(i, j, _) { i < old_size and j < new_size }

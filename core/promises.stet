@@ -58,6 +58,62 @@ pub spec fn leaves_most_in_place(
       >= longest(0, 0, old_size, new_size, same_row)
 }
 
+// No other steps that would do instead move fewer rows.
+pub spec fn moves_fewest(
+  old_size: Size,
+  new_size: Size,
+  steps: [Step],
+  same_row: fn(Size, Size) -> Bool,
+) -> Bool {
+  every other: List<Step> {
+    if could_replace(other, steps, old_size, new_size, same_row) {
+      moved_rows(old_size, steps).size <= moved_rows(old_size, other).size
+    }
+  }
+}
+
+// The other steps, in any order, also lead to the new list, and don't save moves by reinserting
+// rows: they keep at least as many, or identities are unique and they reinsert none.
+pub spec fn could_replace(
+  other: [Step],
+  steps: [Step],
+  old_size: Size,
+  new_size: Size,
+  same_row: fn(Size, Size) -> Bool,
+) -> Bool {
+  ours = replayed(old_size, steps) else return false
+  theirs = replayed(old_size, other) else return false
+  has_new_identities(theirs, old_size, new_size, same_row)
+    and (kept_count(theirs) >= kept_count(ours)
+      or (new_rows_are_unique(old_size, new_size, same_row)
+        and reinserts_nothing(theirs, old_size, new_size, same_row)))
+}
+
+// The screen is as long as the new list, and each old row on it stands for a new one that it
+// matches.
+pub spec fn has_new_identities(
+  cells: [Cell],
+  old_size: Size,
+  new_size: Size,
+  same_row: fn(Size, Size) -> Bool,
+) -> Bool {
+  cells.size == new_size and every j in 0..new_size {
+    if cells[j] is :kept(i) | :refreshed(i, _) { 0 <= i < old_size and same_row(i, j) }
+  }
+}
+
+pub spec fn new_rows_are_unique(
+  old_size: Size,
+  new_size: Size,
+  same_row: fn(Size, Size) -> Bool,
+) -> Bool {
+  every i in 0..old_size {
+    every j in 0..new_size {
+      every k in 0..j { not (same_row(i, j) and same_row(i, k)) }
+    }
+  }
+}
+
 // Rows with the same identity have the same hash.
 pub spec fn hashes_agree(
   old_size: Size,
