@@ -4,8 +4,8 @@ import ./core/ask
 import ./core/fewest { no_steps_move_fewer }
 import ./core/matching { Matching }
 import ./core/promises {
-  are_ordered_and_grouped, hashes_agree, removes_by_old_index, replaces_top, is_view_of,
-  keeps_place, leaves_most_in_place, moves_fewest, reinserts_nothing, shows_new_list,
+  are_ordered_and_grouped, hashes_agree, is_view_of, keeps_place, leaves_most_in_place,
+  moves_fewest, reinserts_nothing, removes_by_old_index, replaces_top, shows_new_list,
 }
 import ./core/screen { moved_rows, replayed }
 import ./core/search
@@ -53,6 +53,8 @@ export fn compare(
   }
 
   claim if succeeds { moves_fewest(old_size, new_size, result.steps, same_row) }
+
+  // The callbacks are only asked about rows that exist, whatever they answer.
   claim before ask.same_row(i, j, _) { i < old_size and j < new_size }
   claim before ask.same_contents(i, j, _) { i < old_size and j < new_size }
 
@@ -99,6 +101,7 @@ export fn compare_hashed(
     no_steps_move_fewer(old_size, new_size, result.steps, same_row)
   }
 
+  // The callbacks are only asked about rows that exist, whatever they answer.
   claim before ask.same_row(i, j, _) { i < old_size and j < new_size }
   claim before ask.same_contents(i, j, _) { i < old_size and j < new_size }
   claim before ask.old_hash(i, _) { i < old_size }

@@ -5,7 +5,7 @@
 // Whether an old row and a new one have the same identity.
 pub type SameRow = fn(Size, Size) -> Bool
 
-pub fn same_row(old_row: Size, new_row: Size, callback: fn(Size, Size) -> Bool) -> Bool {
+pub fn same_row(old_row: Size, new_row: Size, callback: SameRow) -> Bool {
   callback(old_row, new_row)
 }
 

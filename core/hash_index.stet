@@ -9,7 +9,7 @@ import ./ask { SameRow }
 import ./longest { beyond, grows, is_next_pair, is_pair, loses_nothing, near, steps_back }
 import ./region { End, Point, Region, Split }
 
-part lemmas/hash_split
+part lemmas/hash_groups, lemmas/hash_split
 
 // For each new row of a region, the old rows there that have its hash.
 pub type HashIndex {
@@ -23,41 +23,6 @@ data HashedRow { hash: Int, row: Size }
 
 // A range of `old_rows`.
 data Group { start: Size, end: Size }
-
-spec fn Group.goes_down(self, rows: [HashedRow]) -> Bool {
-  @start <= @end <= rows.size and every b in @start..@end {
-    every a in @start..b { rows[a].row < rows[b].row }
-  }
-}
-
-// The group is all of the rows that have this hash.
-spec fn Group.has_hash(self, rows: [HashedRow], hash: Int) -> Bool {
-  @start <= @end <= rows.size and every k, each in rows {
-    (k < @start) == (each.hash < hash) and (k < @end) == (each.hash <= hash)
-  }
-}
-
-spec fn Group.is_up_to(self, rows: [HashedRow], hash: Int) -> Bool {
-  @start <= @end <= rows.size
-    and (every k in 0..@start { rows[k].hash < hash })
-    and every k in 0..@end { rows[k].hash <= hash }
-}
-
-spec fn have_one_hash(rows: [HashedRow]) -> Bool {
-  every a in rows {
-    every b in rows {
-      if a.row == b.row { a.hash == b.hash }
-    }
-  }
-}
-
-spec fn are_sorted(rows: [HashedRow]) -> Bool {
-  every b in 0..rows.size {
-    every a in 0..b {
-      rows[a].hash < rows[b].hash or (rows[a].hash == rows[b].hash and rows[a].row < rows[b].row)
-    }
-  }
-}
 
 // The old row is in the new row's group.
 pub spec fn HashIndex.lists(self, old_row: Int, new_row: Int) -> Bool {
@@ -233,6 +198,7 @@ inline fn HashIndex.needed_from(
   needed
 }
 
+// The new row that has `j` others between it and the end.
 inline fn new_row_at(region: Region, end: End, j: Size) -> Int {
   if end is :top { region.from.new_row + j } else { region.to.new_row - 1 - j }
 }
@@ -248,6 +214,8 @@ inline fn add_new_row(
 ) {
   proved require are_rising(needed) and are_inside(candidates, region) and j < region.new_size()
   claim are_rising(needed)
+
+  // The prover infers the loop's invariant from this claim (see AGENTS.md).
   claim if has_all_pairs(candidates, region, end, j, same_row)
       and are_needed(old needed, region, end, j, same_row) {
     is_swept(needed, region, end, j, swept_to(candidates, candidates.size, region, end), same_row)
@@ -267,6 +235,7 @@ inline fn add_new_row(
   }
 }
 
+// Tries the candidate that has `k` others further from the end.
 inline fn try_candidate(
   edit needed: List<Size>,
   candidates: [HashedRow],

@@ -1,6 +1,6 @@
 // Decides which old row each new row is.
 
-import ./ask
+import ./ask { SameRow }
 import ./region { Point }
 import ./search { Run, are_in_order, rows_in }
 
@@ -39,7 +39,7 @@ pub spec fn Matching.stayed_rows(self) -> List<Int> {
 
 pub spec fn Matching.stayed_count(self) -> Int { @origins.count(origin => origin is :stayed(_)) }
 
-pub spec fn Matching.pairs_only(self, same_row: fn(Size, Size) -> Bool) -> Bool {
+pub spec fn Matching.pairs_only(self, same_row: SameRow) -> Bool {
   every j, origin in @origins {
     if origin.old_row() is some(i) { same_row(i, j) }
   }
@@ -50,7 +50,7 @@ pub spec fn Matching.pairs_all(
   self,
   old_hash: fn(Size) -> u64,
   new_hash: fn(Size) -> u64,
-  same_row: fn(Size, Size) -> Bool,
+  same_row: SameRow,
 ) -> Bool {
   every j, origin in @origins {
     every i, destination in @destinations {
@@ -68,7 +68,7 @@ pub fn Matching.new(
   runs: [Run],
   old_hash: fn(Size) -> u64,
   new_hash: fn(Size) -> u64,
-  same_row: fn(Size, Size) -> Bool,
+  same_row: SameRow,
 ) -> Matching {
   proved require are_in_order(runs, Point { old_row: old_size, new_row: new_size })
   claim result.destinations.size == old_size and result.origins.size == new_size
@@ -132,7 +132,7 @@ fn Matching.pair_moved_rows(
   edit self,
   edit unpaired: Map<u64, List<Size>>,
   new_hash: fn(Size) -> u64,
-  same_row: fn(Size, Size) -> Bool,
+  same_row: SameRow,
 ) {
   proved require has_only_unpaired(unpaired, @destinations, 0)
   claim @destinations.size == old @destinations.size and @origins.size == old @origins.size
@@ -165,7 +165,7 @@ spec fn Matching.pairs_all_listed(
   end: Size,
   unpaired: Map<u64, List<Size>>,
   new_hash: fn(Size) -> u64,
-  same_row: fn(Size, Size) -> Bool,
+  same_row: SameRow,
 ) -> Bool {
   every j in 0..min(end, @origins.size) {
     if @origins[j] is :inserted and unpaired.get(new_hash(j)) is some(rows) {

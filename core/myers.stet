@@ -45,6 +45,8 @@ pub fn split(region: Region, budget: i128, same_row: SameRow) -> Split? {
 
 fn Search.run(edit self, region: Region, budget: i128, same_row: SameRow) -> Split? {
   proved require @edits() == 0
+
+  // The prover infers the loop's invariant from this claim (see AGENTS.md).
   claim if (old self).is_on_track(region, same_row) and result is not some(:through(_)) {
     @is_on_track(region, same_row)
   }
@@ -106,6 +108,7 @@ inline fn Frontier.advance(edit self, region: Region, end: End, same_row: SameRo
   }
 }
 
+// The edits of one path.
 data Edits { removed: Int, inserted: Int }
 
 // The most rows that a path with these edits keeps, given those with one edit less.

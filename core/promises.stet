@@ -1,6 +1,7 @@
-// The terms of the claims on `compare` and `compare_hashed`. They only speak of the screen that the
-// steps lead to and of the callbacks' answers, and not of how the library found the steps.
+// The terms of the claims on `compare` and `compare_hashed`. They only speak of the steps, the
+// screen that they lead to and the callbacks' answers, and not of how the library found the steps.
 
+import ./ask { SameRow }
 import ./longest { longest }
 import ./screen { Cell, moved_rows, replayed }
 import ./steps { Move, Step }
@@ -11,7 +12,7 @@ import ./view { View }
 pub spec fn shows_new_list(
   cells: [Cell],
   new_size: Size,
-  same_row: fn(Size, Size) -> Bool,
+  same_row: SameRow,
   same_contents: fn(Size, Size) -> Bool,
 ) -> Bool {
   cells.size == new_size and every j in 0..new_size {
@@ -35,7 +36,7 @@ pub spec fn reinserts_nothing(
   cells: [Cell],
   old_size: Size,
   new_size: Size,
-  same_row: fn(Size, Size) -> Bool,
+  same_row: SameRow,
 ) -> Bool {
   every i in 0..old_size {
     every j in 0..min(new_size, cells.size) {
@@ -51,7 +52,7 @@ pub spec fn leaves_most_in_place(
   old_size: Size,
   new_size: Size,
   steps: [Step],
-  same_row: fn(Size, Size) -> Bool,
+  same_row: SameRow,
 ) -> Bool {
   replayed(old_size, steps) is some(cells)
     and kept_count(cells) - moved_rows(old_size, steps).size
@@ -59,12 +60,7 @@ pub spec fn leaves_most_in_place(
 }
 
 // No other steps that would do instead move fewer rows.
-pub spec fn moves_fewest(
-  old_size: Size,
-  new_size: Size,
-  steps: [Step],
-  same_row: fn(Size, Size) -> Bool,
-) -> Bool {
+pub spec fn moves_fewest(old_size: Size, new_size: Size, steps: [Step], same_row: SameRow) -> Bool {
   every other: List<Step> {
     if could_replace(other, steps, old_size, new_size, same_row) {
       moved_rows(old_size, steps).size <= moved_rows(old_size, other).size
@@ -79,7 +75,7 @@ pub spec fn could_replace(
   steps: [Step],
   old_size: Size,
   new_size: Size,
-  same_row: fn(Size, Size) -> Bool,
+  same_row: SameRow,
 ) -> Bool {
   ours = replayed(old_size, steps) else return false
   theirs = replayed(old_size, other) else return false
@@ -95,18 +91,14 @@ pub spec fn has_new_identities(
   cells: [Cell],
   old_size: Size,
   new_size: Size,
-  same_row: fn(Size, Size) -> Bool,
+  same_row: SameRow,
 ) -> Bool {
   cells.size == new_size and every j in 0..new_size {
     if cells[j] is :kept(i) | :refreshed(i, _) { 0 <= i < old_size and same_row(i, j) }
   }
 }
 
-pub spec fn new_rows_are_unique(
-  old_size: Size,
-  new_size: Size,
-  same_row: fn(Size, Size) -> Bool,
-) -> Bool {
+pub spec fn new_rows_are_unique(old_size: Size, new_size: Size, same_row: SameRow) -> Bool {
   every i in 0..old_size {
     every j in 0..new_size {
       every k in 0..j { not (same_row(i, j) and same_row(i, k)) }
@@ -120,7 +112,7 @@ pub spec fn hashes_agree(
   new_size: Size,
   old_hash: fn(Size) -> u64,
   new_hash: fn(Size) -> u64,
-  same_row: fn(Size, Size) -> Bool,
+  same_row: SameRow,
 ) -> Bool {
   every i in 0..old_size {
     every j in 0..new_size {
@@ -171,6 +163,7 @@ pub spec fn is_next_top(stayed: [Int], old_top: Int, top: Int) -> Bool {
   }
 }
 
+// Where a kind of step comes in the order.
 pub spec fn stage(step: Step) -> Int {
   match step {
     :remove(_) => 1

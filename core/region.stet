@@ -1,6 +1,6 @@
 // Parts of the two lists, as the search for rows that stayed in order divides them.
 
-import ./ask
+import ./ask { SameRow }
 
 // A place in both lists at once, just above the rows that it names.
 pub data Point { old_row: Size, new_row: Size }
@@ -41,7 +41,7 @@ pub inline fn Region.matches(
   end: End,
   old_rows: Size,
   new_rows: Size,
-  same_row: fn(Size, Size) -> Bool,
+  same_row: SameRow,
 ) -> Bool {
   match end {
     :top => ask.same_row(@from.old_row + old_rows, @from.new_row + new_rows, same_row)

@@ -1,6 +1,6 @@
 // Finds as many rows as possible that are in the same order in both lists.
 
-import ./ask
+import ./ask { SameRow }
 import ./hash_index { HashIndex }
 import ./longest { between, is_next_pair, longest, loses_nothing, pairs_add_up }
 import ./myers
@@ -21,7 +21,7 @@ pub spec fn are_in_order(runs: [Run], end: Point) -> Bool {
     and every k in 1..runs.size { runs[k - 1].ends_by(runs[k].start) }
 }
 
-pub spec fn Run.matches(self, same_row: fn(Size, Size) -> Bool) -> Bool {
+pub spec fn Run.matches(self, same_row: SameRow) -> Bool {
   every j in @start.new_row..@start.new_row + @size {
     i = j - @start.new_row + @start.old_row
     i <= 1 << 56 and j <= 1 << 56 and same_row(i, j)
@@ -36,7 +36,7 @@ pub fn rows_in_order(
   new_size: Size,
   old_hash: fn(Size) -> u64,
   new_hash: fn(Size) -> u64,
-  same_row: fn(Size, Size) -> Bool,
+  same_row: SameRow,
 ) -> List<Run> {
   claim are_in_order(result, Point { old_row: old_size, new_row: new_size })
   claim every run in result { run.matches(same_row) }
@@ -56,7 +56,7 @@ fn collect(
   edit index: HashIndex,
   old_hash: fn(Size) -> u64,
   new_hash: fn(Size) -> u64,
-  same_row: fn(Size, Size) -> Bool,
+  same_row: SameRow,
 ) {
   decreases region.old_size() + region.new_size()
   claim if are_in_order(old runs, region.from) { are_in_order(runs, region.to) }
@@ -106,7 +106,7 @@ fn split(
   edit index: HashIndex,
   old_hash: fn(Size) -> u64,
   new_hash: fn(Size) -> u64,
-  same_row: fn(Size, Size) -> Bool,
+  same_row: SameRow,
 ) -> Split {
   claim if (old index).is_complete(old_hash, new_hash) { index.is_complete(old_hash, new_hash) }
   claim if (old index).is_complete(old_hash, new_hash)
@@ -128,7 +128,7 @@ fn split(
   index.split(region, same_row)
 }
 
-fn common_head(region: Region, same_row: fn(Size, Size) -> Bool) -> Size {
+fn common_head(region: Region, same_row: SameRow) -> Size {
   claim result <= min(region.old_size(), region.new_size())
   claim Run { start: region.from, size: result }.matches(same_row)
   claim result == min(region.old_size(), region.new_size())
@@ -153,7 +153,7 @@ fn common_head(region: Region, same_row: fn(Size, Size) -> Bool) -> Size {
   size
 }
 
-fn common_tail(region: Region, same_row: fn(Size, Size) -> Bool) -> Size {
+fn common_tail(region: Region, same_row: SameRow) -> Size {
   claim result <= min(region.old_size(), region.new_size())
   claim Run { start: region.to.up(result), size: result }.matches(same_row)
   claim result == min(region.old_size(), region.new_size())
