@@ -5,7 +5,7 @@
 import ./ask { SameRow }
 import ./longest { is_pair, longest }
 import ./promises {
-  could_replace, has_new_identities, kept_count, leaves_most_in_place, moves_fewest, is_removed,
+  could_replace, has_new_identities, kept_count, leaves_most_in_place, moves_fewest,
   new_rows_are_unique, reinserts_nothing,
 }
 import ./screen { Cell, applied, moved_rows, picked_up, replayed }
@@ -94,12 +94,12 @@ proof fn histories_hold(old_size: Size, steps: [Step]) {
 
 proof fn step_is_described(rows: [History], cells: [Cell], step: Step) {
   require describes(rows, cells), applied(cells, step) is not none
-  claim describes(histories_after(rows, step), applied(cells, step) else []) by { cases step }
+  claim describes(histories_after(rows, step), applied(cells, step) else [])
 }
 
 proof fn step_keeps_order(rows: [History], step: Step, old_size: Int) {
   require keep_order(rows, old_size)
-  claim keep_order(histories_after(rows, step), old_size) by { cases step }
+  claim keep_order(histories_after(rows, step), old_size)
 }
 
 proof fn step_counts_moves(rows: [History], cells: [Cell], step: Step) {
@@ -131,7 +131,6 @@ proof fn stayed_rows_are_common(
     <= longest(0, 0, old_end, new_end, same_row)
 
   if new_end == 0 { return }
-  unfold longest(0, 0, old_end, new_end, same_row)
   if rows[new_end - 1] is :stayed(i) {
     stayed_rows_are_common(
       rows,
@@ -179,9 +178,6 @@ proof fn keeps_all_it_can(
 
   if end > 0 {
     keeps_all_it_can(ours, theirs, old_size, new_size, end - 1, same_row)
-    if ours[end - 1] is :kept(i) | :refreshed(i, _) and theirs[end - 1] is :inserted(_) {
-      prove is_removed(theirs, i)
-    }
   }
 }
 
@@ -212,6 +208,5 @@ pub proof fn needless_moves_are_ruled_out() {
   claim not moves_fewest(2, 2, [swap, swap], (i, j) => i == j)
 
   prove replayed(2, [swap]) == [Cell.kept(1), Cell.kept(0)]
-  prove could_replace([], [swap, swap], 2, 2, (i, j) => i == j)
-  prove moved_rows(2, [swap, swap]).size > moved_rows(2, []).size
+  prove could_replace([], [swap, swap], 2, 2, (i, j) => i == j)  // Taking no steps would do.
 }

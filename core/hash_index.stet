@@ -113,15 +113,6 @@ fn groups_for(old_rows: [HashedRow], new_rows: [HashedRow], first_row: Size) -> 
   for k, new in new_rows {
     invariant if k == 0 { group == Group { start: 0, end: 0 } }
     invariant if is_sorted and k > 0 { group.has_hash(old_rows, new_rows[k - 1].hash) }
-    invariant if is_sorted {
-      every each in groups { each.goes_down(old_rows) }
-    }
-
-    invariant if is_sorted and have_one_hash(new_rows) {
-      every done in new_rows[..k] {
-        groups.get(done.row - first_row) is some(each) and each.has_hash(old_rows, done.hash)
-      }
-    }
 
     group = next_group(old_rows, new.hash, group)
     groups[new.row - first_row] = group
@@ -183,8 +174,6 @@ inline fn HashIndex.needed_from(
 
   var needed: List<Size> = [0]
   for j in 0..new_rows {
-    invariant are_rising(needed)
-
     add_new_row(
       edit needed,
       @candidates(new_row_at(region, end, j), region),
@@ -229,8 +218,6 @@ inline fn add_new_row(
   }
 
   for k in 0..candidates.size {
-    invariant are_rising(needed)
-
     try_candidate(edit needed, candidates, k, region, end, j, same_row)
   }
 }
@@ -275,7 +262,6 @@ fn best_split(above: [Size], below: [Size], region: Region, rows_above: Size) ->
   for kept_above, needed in above {
     invariant 0 <= most_kept <= kept_by(best, above, below, region)
     invariant if best is :through(point) { is_between_halves(point, region, rows_above) }
-    invariant kept_below < below.size
     invariant every b in kept_below + 1..below.size {
       b < 0 or (kept_above > 0 and above[kept_above - 1] + below[b] > region.old_size())
     }
@@ -318,9 +304,7 @@ fn HashIndex.candidates(self, new_row: Size, region: Region) -> [HashedRow] {
 fn add_match(edit needed: List<Size>, distance: Size) {
   proved require are_rising(needed) and distance > 0
   claim are_rising(needed)
-  claim takes_in(old needed, needed, distance) by {
-    match_is_taken_in(old needed, needed, distance)
-  }
+  claim takes_in(old needed, needed, distance)
 
   if needed[needed.size - 1] < distance {
     needed.push(distance)

@@ -77,10 +77,6 @@ proof fn from_the_top(a: Int, b: Int, c: Int, d: Int, same_row: SameRow) {
   if a + 1 < c { from_the_top(a, b, c - 1, d, same_row) }
   if b + 1 < d { from_the_top(a, b, c, d - 1, same_row) }
   if a + 1 < c and b + 1 < d { from_the_top(a, b, c - 1, d - 1, same_row) }
-  unfold longest(a, b, c, d, same_row)
-  unfold longest(a + 1, b, c, d, same_row)
-  unfold longest(a, b + 1, c, d, same_row)
-  unfold longest(a + 1, b + 1, c, d, same_row)
 }
 
 proof fn from_either_end(region: Region, end: End, i: Int, j: Int, same_row: SameRow) {
@@ -92,7 +88,6 @@ proof fn from_either_end(region: Region, end: End, i: Int, j: Int, same_row: Sam
 
   Region { from, to } = region
   from_the_top(to.old_row - i - 1, to.new_row - j - 1, to.old_row, to.new_row, same_row)
-  unfold longest(from.old_row, from.new_row, from.old_row + i + 1, from.new_row + j + 1, same_row)
 }
 
 // One more row in either list keeps at most one more, and no fewer.
@@ -150,7 +145,6 @@ pub proof fn steps_back(region: Region, i: Int, j: Int, same_row: SameRow) {
       and beyond(region, i - 1, j - 1, same_row) == below + 1)
 
   grows(region, :bottom, region.old_size() - i, region.new_size() - j, same_row)
-  if i > 0 and j > 0 { grows(region, :top, i - 1, j - 1, same_row) }
 }
 
 // Each of a run of pairs adds one.

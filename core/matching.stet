@@ -112,11 +112,7 @@ fn Matching.keep_run(edit self, run: Run) {
     }
   }
 
-  for offset in 0..run.size {
-    invariant @stayed_count() == (old self).stayed_count() + offset
-
-    @keep(run.start.down(offset))
-  }
+  for offset in 0..run.size { @keep(run.start.down(offset)) }
 }
 
 fn Matching.keep(edit self, row: Point) {

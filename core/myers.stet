@@ -33,8 +33,6 @@ pub spec fn is_trimmed(region: Region, same_row: SameRow) -> Bool {
 pub fn split(region: Region, budget: i128, same_row: SameRow) -> Split? {
   claim if is_trimmed(region, same_row) and result is some(found) {
     loses_nothing(found, region, same_row)
-  } by {
-    starts_on_track(region, same_row)
   }
 
   claim before ask.same_row(i, j, _) { region.has(i, j) }

@@ -91,7 +91,6 @@ fn removals(destinations: [Size?]) -> List<Step> {
   for k, rows in reverse removed {
     invariant replayed(destinations.size, steps)
       == removed_from(destinations, gap_end(removed, k, destinations.size))
-    invariant has_reached(steps, 1) and moved_rows(destinations.size, steps) == []
     invariant if steps.last() is some(:remove(last)) { k < removed.size and last == removed[k] }
 
     proof removal_skips(destinations, rows.end(), gap_end(removed, k + 1, destinations.size))
@@ -114,8 +113,6 @@ fn add_insertions(edit steps: List<Step>, matching: Matching) {
   inserted = stretches(origins.size, row => origins[row] is :inserted)
   for k, rows in inserted {
     invariant replayed(old_size, steps) == inserted_to(origins, gap_start(inserted, k))
-    invariant has_reached(steps, 3)
-      and moved_rows(old_size, steps) == moved_rows(old_size, old steps)
     invariant if steps.last() is some(:insert(last)) { k > 0 and last == inserted[k - 1] }
 
     proof insertion_skips(origins, gap_start(inserted, k), rows.at)
@@ -156,8 +153,6 @@ fn add_refreshes(edit steps: List<Step>, matching: Matching, is_changed: [Bool])
   changed = stretches(is_changed.size, row => is_changed[row])
   for k, rows in changed {
     invariant replayed(old_size, steps) == refreshed_to(origins, is_changed, gap_start(changed, k))
-    invariant has_reached(steps, 4)
-      and moved_rows(old_size, steps) == moved_rows(old_size, old steps)
     invariant if steps.last() is some(:refresh(last)) { k > 0 and last == changed[k - 1] }
 
     proof refresh_skips(origins, is_changed, gap_start(changed, k), rows.at)
@@ -224,7 +219,6 @@ fn add_moves(edit steps: List<Step>, matching: Matching) {
   (origins, destinations) = (matching.origins, matching.destinations)
   if not origins.any(origin => origin is :moved(_)) {
     proof same_order(matching)
-    proof movers_are_moved(origins, origins.size)
     return
   }
 

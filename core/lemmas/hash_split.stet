@@ -35,29 +35,6 @@ spec fn takes_in(before: [Size], after: [Size], distance: Int) -> Bool {
   }
 }
 
-proof fn match_is_taken_in(before: [Size], after: [Size], distance: Size) {
-  require are_rising(before), are_rising(after), distance > 0
-  require (before[before.size - 1] < distance and after == before + [distance])
-    or any at in 1..before.size {
-      before[at - 1] < distance <= before[at] and after == before.with_item_at(at, distance)
-    }
-
-  claim takes_in(before, after, distance)
-
-  counts_up_to(before, distance - 1)
-  prove every i in 0..=1 << 56 {
-    kept_with(after, i)
-      == if i < distance {
-        kept_with(before, i)
-      } else {
-        max(kept_with(before, i), kept_with(before, distance - 1) + 1)
-      }
-  } by {
-    counts_up_to(before, i)
-    counts_up_to(after, i)
-  }
-}
-
 // The list is right for the first `j` new rows from this end.
 spec fn are_needed(needed: [Size], region: Region, end: End, j: Int, same_row: SameRow) -> Bool {
   every i in 0..=region.old_size() { kept_with(needed, i) == near(region, end, i, j, same_row) }
@@ -159,7 +136,6 @@ proof fn sweep_skips_gap(
 
   claim is_swept(needed, region, end, j, to, same_row)
 
-  prove every i in to..from { not is_next_pair(region, end, i, j, same_row) } by { cases end }
   sweep_skips(needed, region, end, j, from, to, same_row)
 }
 
@@ -267,12 +243,8 @@ proof fn best_loses_nothing(
   } by {
     counts_up_to(above, i)
     counts_up_to(below, region.old_size() - i)
-    unfold is_best(split, above, below, region, rows_above)
     (a, b) = (kept_with(above, i), kept_with(below, region.old_size() - i))
     prove above[a] + below[b] <= region.old_size()
-    prove a + b <= most
-    prove a == near(region, :top, i, rows_above, same_row)
-    prove b == beyond(region, i, rows_above, same_row)
   }
 
   every_path_crosses(region, region.old_size(), region.new_size(), rows_above, most, same_row)

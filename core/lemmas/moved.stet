@@ -31,19 +31,6 @@ proof fn only_movers_moved(matching: Matching, cells: [Cell]) {
   claim stayed_rows(cells, moved) == matching.stayed_rows()
 
   movers_are_moved(origins, origins.size)
-  prove every origin in origins {
-    if origin is :stayed(i) {
-      every cell in moved { not cell.was(i) }
-    }
-  }
-
-  prove every origin in origins {
-    if origin is :moved(i) {
-      any cell in moved { cell.was(i) }
-    }
-  }
-
-  prove every j in 0..cells.size { stayed_rows(cells, moved)[j] == matching.stayed_rows()[j] }
 }
 
 // Each kept row either moved or stayed.

@@ -43,24 +43,6 @@ spec fn fewest_edits(region: Region, same_row: SameRow) -> Int {
   region.old_size() + region.new_size() - 2 * between(region.from, region.to, same_row)
 }
 
-proof fn starts_on_track(region: Region, same_row: SameRow) {
-  claim if is_trimmed(region, same_row) { Search {}.is_on_track(region, same_row) }
-
-  if is_trimmed(region, same_row) {
-    grows(region, :top, 0, 0, same_row)
-    grows(region, :bottom, 0, 0, same_row)
-    diagonal_rises_by_one(
-      region,
-      :top,
-      0,
-      0,
-      1,
-      min(region.old_size(), region.new_size()),
-      same_row,
-    )
-  }
-}
-
 // Along a diagonal, each pair of rows adds at most one.
 proof fn diagonal_rises_by_one(
   region: Region,
@@ -154,7 +136,6 @@ proof fn slide_keeps_most(
   claim keeps_most(region, end, removed, inserted, kept, same_row)
 
   if removed > 0 {
-    keeps_up_to(region, end, removed - 1, inserted, before_removal, start, same_row)
     grows(region, end, removed - 1 + start, inserted + start, same_row)
     if kept < room {
       keeps_up_to(region, end, removed - 1, inserted, before_removal, kept + 1, same_row)
@@ -162,7 +143,6 @@ proof fn slide_keeps_most(
   }
 
   if inserted > 0 {
-    keeps_up_to(region, end, removed, inserted - 1, before_insertion, start, same_row)
     grows(region, end, removed + start, inserted - 1 + start, same_row)
     if kept < room {
       keeps_up_to(region, end, removed, inserted - 1, before_insertion, kept + 1, same_row)
@@ -171,7 +151,6 @@ proof fn slide_keeps_most(
 
   pairs_add_up(region, end, removed, inserted, start, kept, same_row)
   grows(region, end, removed + kept, inserted + kept, same_row)
-  unfold keeps_most(region, end, removed, inserted, kept, same_row)
 }
 
 // The forward path with this many insertions reaches the backward one that has the rest of the
@@ -257,7 +236,6 @@ proof fn meets_on_best_path(
   all_kept = (region.old_size() + region.new_size() - search.edits()) / 2
   other = region.new_size() - all_kept - inserted
   kept = forward.kept[inserted]
-  keeps_up_to(region, :top, forward.edits - inserted, inserted, kept, kept, same_row)
   if kept <= all_kept {
     keeps_up_to(
       region,
@@ -308,7 +286,7 @@ proof fn best_path_meets(
       most - kept,
       same_row,
     )
-    prove meets(forward, backward, region, inserted)
+    prove meets(forward, backward, region, inserted)  // The frontiers meet on this diagonal.
     return
   }
 

@@ -18,6 +18,5 @@ proof fn removals_keep_indexes(old_size: Size, steps: [Step]) {
   if steps.size > 0 {
     earlier = steps[..steps.size - 1]
     removals_keep_indexes(old_size, earlier)
-    prove every k in 0..earlier.size { earlier[..k] == steps[..k] }
   }
 }
