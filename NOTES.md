@@ -11,6 +11,7 @@
 4. My selection and my top row stay on the rows that they were on. A row that I didn't select never becomes selected.
 5. A row is only refreshed if its contents changed, and neighboring edits come as one step.
 6. My callbacks are never asked about a row that doesn't exist.
+7. Removals come first, then moves, insertions and refreshes, so I can use a step's `at` as an index into my own two lists.
 
 ## Other rules
 - The new selection keeps the order of the one that was given, so a caller can put its focused row first.
