@@ -6,16 +6,20 @@ stet release --lib c rowdiff.stet -o dist/c
 cc -O2 -c dist/c/rowdiff_rt.c -o dist/rowdiff_rt.o
 
 compile() {
-  name=$1
+  source=$1
   shift
-  cc -Wall -Wextra -Werror "$@" -iquote dist/c "hosts/c/$name.c" \
-    dist/rowdiff_rt.o dist/c/librowdiff.a -pthread -o "dist/$name"
+  cc -Wall -Wextra -Werror "$@" -iquote dist/c "$source" \
+    dist/rowdiff_rt.o dist/c/librowdiff.a -pthread -o "dist/$(basename "$source" .c)"
 }
 
-compile tests -O1 -g -fsanitize=address,undefined -fno-sanitize-recover=all
+compile_checked() {
+  compile "$1" -O1 -g -fsanitize=address,undefined -fno-sanitize-recover=all
+}
+
+compile_checked hosts/c/tests.c
 dist/tests
 
-compile inbox -O1 -g -fsanitize=address,undefined -fno-sanitize-recover=all
+compile_checked hosts/c/inbox.c
 dist/inbox > dist/inbox.txt
 diff - dist/inbox.txt <<'END'
     [ ] Lunch?
@@ -38,6 +42,19 @@ top [ ] Invoice
     [x] Photos
 END
 
-compile bench -O2
+# Callers copy README.md's examples, so those are run too. The second is just another `main`.
+readme_example() {
+  awk -v wanted="$1" '/^```/ { shown = /^```c$/ && ++seen == wanted; next } shown' README.md
+}
+
+readme_example 1 > dist/readme_plain.c
+{ readme_example 1 | sed '/^int main/,$d'; readme_example 2; } > dist/readme_try.c
+for example in readme_plain readme_try; do
+  compile_checked "dist/$example.c"
+  "dist/$example" > "dist/$example.txt"
+  echo "4 steps, top row 3" | diff - "dist/$example.txt"
+done
+
+compile hosts/c/bench.c -O2
 dist/bench 1000000
 dist/bench 2000 unhashed
