@@ -3,6 +3,7 @@
 ## Open questions about the spec
 - **Should the view follow a top row that moved?** The spec says to report where that row ended up, so it's followed, even to the far end of the list. A program that would sooner stay among the row's old neighbors has to work that out from the steps.
 - **Where does a row end up if it's removed?** It leaves the selection, and no other row is selected in its place. The top passes to the next row below it that stayed in order.
+- **Does a large change have to be quick when thousands of rows share an identity?** The spec sets no time, and today it takes seconds or minutes (README.md, Long lists). Setting aside the rows that have no partner before the search would speed up filtering, inserting and replacing, but not sorting.
 
 ## Rules that must always hold
 1. Applying the steps in order turns my old list into exactly the new one, even with duplicate identities. No step reaches outside the list.

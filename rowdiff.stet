@@ -61,7 +61,9 @@ export fn compare(
   compare_hashed(old_size, new_size, view, _ => 0, _ => 0, same_row, same_contents)
 }
 
-// Does the same as `compare`, and is much faster if many rows of a long list have changed.
+// Follows the same rules as `compare`, and is much faster if many rows of a long list have changed,
+// unless thousands of rows share an identity. Where several choices move equally few rows, the two
+// may choose differently.
 //
 // `old_hash` and `new_hash` give a hash of a row's identity, such as its id. Rows with the same
 // identity need the same hash, or they may be removed and reinserted. Other rows may share one too,
