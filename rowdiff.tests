@@ -1,11 +1,17 @@
 import random
 import ./core/model { all_words, most_in_order, rows_in_both }
+import ./core/steps { insert, move, remove }
 
 data Row { id: Int, contents: Int }
 
 // Each letter is a row, and a capital is the same row with other contents.
 fn rows_of(word: Str) -> List<Row> {
   word.bytes.map(letter => Row { id: letter.lower_ascii(), contents: letter })
+}
+
+// In "a1 a2 b", each letter is a row's identity, and a digit after it is its contents.
+fn rows_named(names: Str) -> List<Row> {
+  names.words().map(name => Row { id: name[0], contents: name[1..].to_int() else 0 })
 }
 
 // How a caller hashes its identities.
@@ -351,4 +357,33 @@ test "duplicates are paired whatever their contents, and from top to bottom" (se
     expect widget.old_row == at.map(k => waiting[k])
     if at is some(k) { waiting.remove(k) }
   }
+}
+
+// Both exports give exactly these steps, and this view afterward.
+fn expect_changes(before: Str, after: Str, view: View, steps: [Step], new_view: View) {
+  for hashing in Hashing.all {
+    changes = changes_between(rows_named(before), rows_named(after), view, hashing)
+    expect changes.steps == steps
+    expect changes.view == new_view
+  }
+}
+
+test "replacing every row but the footer leaves the view at the first row" {
+  steps = [remove(0, 3), insert(0, 3)]
+  expect_changes("a b c f", "x y z f", View { top: each(0, 2) }, steps, View { top: 0 })
+}
+
+test "replacing the rows under a header starts the view at the first new one" {
+  view = View { selection: [2, 4], top: 2 }
+  steps = [remove(1, 3), insert(1, 2)]
+  expect_changes("h a b c f", "h x y f", view, steps, View { selection: [3], top: 1 })
+}
+
+test "a row that moves into a removed top's place is the new top" {
+  steps = [remove(1, 1), move(3, 1, 1)]
+  expect_changes("a b c d e", "a e c d", View { top: 1 }, steps, View { top: 1 })
+}
+
+test "if no row is left in or below a removed top's place, the last row is the new top" {
+  expect_changes("a b c d e", "a b", View { top: 3 }, [remove(2, 3)], View { top: 1 })
 }

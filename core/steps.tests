@@ -5,10 +5,10 @@ fn steps_between(before: Str, after: Str) -> List<Step> {
   steps_for(matching_of(before.lower_ascii(), after.lower_ascii()), (i, j) => before[i] == after[j])
 }
 
-fn remove(at: Size, count: Size) -> Step { :remove(Rows { at, count }) }
-fn insert(at: Size, count: Size) -> Step { :insert(Rows { at, count }) }
-fn refresh(at: Size, count: Size) -> Step { :refresh(Rows { at, count }) }
-fn move(from: Size, to: Size, count: Size) -> Step { :move(Move { from, to, count }) }
+pub fn remove(at: Size, count: Size) -> Step { :remove(Rows { at, count }) }
+pub fn insert(at: Size, count: Size) -> Step { :insert(Rows { at, count }) }
+pub fn refresh(at: Size, count: Size) -> Step { :refresh(Rows { at, count }) }
+pub fn move(from: Size, to: Size, count: Size) -> Step { :move(Move { from, to, count }) }
 
 test "lists that are the same need no steps" {
   expect steps_between("", "") == []
