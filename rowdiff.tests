@@ -131,22 +131,23 @@ fn expect_neighbors_move_together(screen: [Widget]) {
   }
 }
 
-// The top row, or else the next one below it that stayed, or else the one after all that stayed.
-fn top_on(screen: [Widget], old_top: Int, old_size: Size) -> Int {
+// The top row, or else the one that follows the nearest row above it that stayed, or the first.
+fn top_on(screen: [Widget], old_top: Int) -> Int {
   if index_on(screen, old_top) is some(top) { return top }
-  for old_row in old_top + 1..old_size {
-    if index_on(screen, old_row) is some(top) and screen[top].stayed() { return top }
+  for old_row in reverse 0..old_top {
+    if index_on(screen, old_row) is some(above) and screen[above].stayed() {
+      return if above + 1 < screen.size { above + 1 } else { above }
+    }
   }
 
-  last = screen.find_last_where(widget => widget.stayed()) else return 0
-  if last + 1 < screen.size { last + 1 } else { last }
+  0
 }
 
 fn expect_place(view: View, before: [Row], after: [Row], hashing: Hashing) {
   changes = changes_between(before, after, view, hashing)
   screen = apply(changes.steps, before, after)
   expect changes.view.selection == view.selection.filter_map(i => index_on(screen, i))
-  expect changes.view.top == top_on(screen, view.top, before.size)
+  expect changes.view.top == top_on(screen, view.top)
 }
 
 // Checks the rules in NOTES.md.
@@ -178,7 +179,7 @@ fn expect_rules_with(hashing: Hashing, before: [Row], after: [Row]) {
 
   expect changes.view.selection == view.selection.filter_map(i => index_on(screen, i))
   expect 0 <= changes.view.top < max(after.size, 1)
-  expect changes.view.top == top_on(screen, view.top, before.size)
+  expect changes.view.top == top_on(screen, view.top)
 }
 
 test "the rules hold for every pair of short lists, with duplicates and changed contents" {

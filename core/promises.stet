@@ -134,9 +134,12 @@ pub spec fn keeps_place(cells: [Cell], before: View, after: View) -> Bool {
   }
 }
 
-// If the top row was removed, the new top is the one that `is_next_top` describes.
+// If the top row was removed, the new top is the one that `is_next_top` describes, and no row is
+// skipped.
 pub spec fn replaces_top(cells: [Cell], moved: [Cell], before: View, after: View) -> Bool {
-  not is_removed(cells, before.top) or is_next_top(stayed_rows(cells, moved), before.top, after.top)
+  stayed = stayed_rows(cells, moved)
+  not is_removed(cells, before.top)
+    or (is_next_top(stayed, before.top, after.top) and skips_no_row(stayed, before.top, after.top))
 }
 
 // For each row on the screen, its old index if it stayed, and -1 if it was moved or inserted.
@@ -150,16 +153,21 @@ pub spec fn stayed_rows(cells: [Cell], moved: [Cell]) -> List<Int> {
   })
 }
 
-// The new top is the first row that stayed and was below the old top. Failing that, it's the row
-// after the last one that stayed, or the first if none did, but never past the end of the list.
+// The new top follows the nearest row above the old top that stayed. It's the first row if there's
+// no such row, and the last if none follows it.
 pub spec fn is_next_top(stayed: [Int], old_top: Int, top: Int) -> Bool {
-  if any old_row in stayed { old_row > old_top } {
-    0 <= top < stayed.size and stayed[top] > old_top and every j in 0..top { stayed[j] <= old_top }
-  } else if stayed.size > 0 and stayed[stayed.size - 1] >= 0 {
-    top == stayed.size - 1
-  } else {
-    (top == 0 or (0 < top < stayed.size and stayed[top - 1] >= 0))
-      and every j in top..stayed.size { stayed[j] < 0 }
+  (top == 0 or any old_row in stayed { 0 <= old_row < old_top }) and every j, old_row in stayed {
+    if 0 <= old_row < old_top and not (any other in stayed { old_row < other < old_top }) {
+      top == min(j + 1, stayed.size - 1)
+    }
+  }
+}
+
+// Whatever the rule is, a row is only hidden above the new top if it's at or above one that stayed
+// and was hidden before. So none of the rows that took the old top's place is.
+pub spec fn skips_no_row(stayed: [Int], old_top: Int, top: Int) -> Bool {
+  every hidden in 0..top {
+    any j in hidden..stayed.size { 0 <= stayed[j] < old_top }
   }
 }
 

@@ -1,7 +1,7 @@
 // Carries the user's place from the old list to the new one.
 
 import ./matching { Matching }
-import ./promises { is_next_top }
+import ./promises { is_next_top, skips_no_row }
 
 // The user's place in a list.
 pub data View {
@@ -42,6 +42,7 @@ pub fn View.followed(self, matching: Matching) -> View {
   claim if matching.destinations.get(@top) is some(some(new_row)) { result.top == new_row }
   claim if matching.destinations.get(@top) is not some(some(_)) {
     is_next_top(matching.stayed_rows(), @top, result.top)
+      and skips_no_row(matching.stayed_rows(), @top, result.top)
   }
 
   claim 0 <= result.top < max(matching.origins.size, 1)
