@@ -2,8 +2,6 @@
 
 ## Open questions about the spec
 - **Should contents decide which duplicates are paired?** Today only identity and position do. If the user selects the first of two neighboring copies and deletes it, the steps remove the second and refresh the first, so a row that they never selected is selected, and a second Delete would take it. Preferring copies with equal contents would mend that case, but would ask `same_contents` about more pairs.
-- **Should the view follow a top row that moved?** The spec says to report where that row ended up, so it's followed, even to the far end of the list. A program that would sooner stay among the row's old neighbors has to work that out from the steps.
-- **Where does a row end up if it's removed?** It leaves the selection, and no other row is selected in its place. The top passes to the next row below it that stayed in order, however far that is. So if all but a footer is replaced, the view jumps from the first row to the footer. It could instead stop at the first row that was inserted in the old top's place.
 - **Does a large change have to be quick when thousands of rows share an identity?** The spec sets no time, and today it takes seconds or minutes (README.md, Long lists). Setting aside the rows that have no partner before the search would speed up filtering, inserting and replacing, but not sorting.
 
 ## Rules that must always hold
@@ -14,10 +12,10 @@
 5. A row is only refreshed if its contents changed, and neighboring edits come as one step.
 6. My callbacks are never asked about a row that doesn't exist.
 7. Removals come first, then moves, insertions and refreshes, so I can use a step's `at` as an index into my own two lists.
+8. When my top row is removed, the view starts where that row used to be, and skips none of the rows that took its place.
 
 ## Other rules
 - The new selection keeps the order of the one that was given, so a caller can put its focused row first.
-- If the top row is removed and no row below it stayed in order, the new top is the row after the last one that stayed. That's the first row if none stayed, and the last row if there's none after it.
 - If several choices move equally few rows, as when two neighbors swap, either may be made.
 - Duplicates are paired by identity and position alone. So two copies that trade contents are refreshed, and not moved.
 - With duplicates, as many copies are kept as both lists have. Those that move are paired from top to bottom, even if that splits a block's move into more steps.

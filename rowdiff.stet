@@ -16,7 +16,8 @@ pub data Changes {
   // Apply these in order: removals, then moves, then insertions, then refreshes.
   steps: List<Step>,
   // The user's place in the new list. Rows that were removed have left the selection. If the top
-  // row was removed, the next row that stayed in order is at the top.
+  // row was removed, the new top is the row that now follows the nearest one above it that stayed
+  // in order. It's the first row if there's no such row, and the last if none follows it.
   view: View,
 }
 

@@ -59,18 +59,13 @@ fn new_top(top: Size, matching: Matching) -> Size {
   if matching.destinations.is_empty() or matching.origins.is_empty() { return 0 }
   if matching.destinations[top] is some(new_row) { return new_row }
 
-  // The top row is gone. A row that moved could take the view anywhere, so only the others count.
-  var past_stayed: Size = 0
-  for new_row, origin in matching.origins {
-    invariant every j in 0..new_row { matching.stayed_rows()[j] <= top }
-    invariant past_stayed <= new_row
-      and every j in past_stayed..new_row { matching.stayed_rows()[j] < 0 }
-    invariant past_stayed == 0 or matching.stayed_rows()[past_stayed - 1] >= 0
-
-    :stayed(old_row) = origin else continue
-    if old_row > top { return new_row }
-    past_stayed = new_row + 1
+  // The top row is gone, and its place is just past the rows above it that stayed. A row that moved
+  // could take the view anywhere, so it doesn't count.
+  for old_row in reverse 0..top {
+    if matching.destinations[old_row] is some(new_row) and matching.origins[new_row] is :stayed(_) {
+      return min(new_row + 1, matching.origins.size - 1)
+    }
   }
 
-  min(past_stayed, matching.origins.size - 1)
+  0
 }

@@ -21,13 +21,17 @@ test top_after {
   // The top row is still there.
   0, "abc", "xyabc"  => 2
   3, "abcd", "dabc"  => 0
-  // The next row that stayed takes over, past any that were inserted or moved.
-  1, "abcd", "axyd"  => 3
+  // The row after the nearest one above that stayed takes over, however it came there.
+  1, "abcd", "acd"   => 1
+  1, "abcd", "axyd"  => 1
   2, "abcde", "dabe" => 3
-  // Nothing below it stayed, so the view begins after the rows that did, or at the last row.
   2, "abcd", "abxy"  => 2
+  // A row above it that moved doesn't count.
+  2, "abcde", "adeb" => 1
+  // No row follows that one, or none above stayed.
   3, "abcd", "ab"    => 1
   2, "abc", "xyz"    => 0
+  1, "abcd", "xcda"  => 0
   // One list is empty.
   2, "abc", ""       => 0
   0, "", "abc"       => 0
