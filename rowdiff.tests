@@ -1,6 +1,6 @@
 import random
 import ./core/model { all_words, most_in_order, rows_in_both }
-import ./core/steps { insert, move, remove }
+import ./core/steps { insert, move, refresh, remove }
 
 data Row { id: Int, contents: Int }
 
@@ -387,4 +387,43 @@ test "a row that moves into a removed top's place is the new top" {
 
 test "if no row is left in or below a removed top's place, the last row is the new top" {
   expect_changes("a b c d e", "a b", View { top: 3 }, [remove(2, 3)], View { top: 1 })
+}
+
+// Fails as soon as `same_row` has had more than a few questions for each row. Unlike a time, that
+// count is the same on every machine.
+fn quick_steps_between(before: [Row], after: [Row], hashing: Hashing) -> List<Step> {
+  var questions_left = 4 * (before.size + after.size)
+  changes = compare_hashed(
+    before.size,
+    after.size,
+    View {},
+    i => if hashing is :no_hash { 0 } else { hash_of(before[i], hashing) },
+    j => if hashing is :no_hash { 0 } else { hash_of(after[j], hashing) },
+    (i, j) => {
+      questions_left -= 1
+      expect questions_left >= 0
+      before[i].id == after[j].id
+    },
+    (i, j) => has_same_contents(before[i], after[j]),
+  )
+
+  changes.steps
+}
+
+test "filtering 100,000 rows with separators is quick, and so is clearing the filter" {
+  set_time_limit(120s)
+  (hashing, highlight) = (each(Hashing.no_hash, :perfect), each(0, 1))
+  all = List.filled_by(100_000, i => Row { id: if i % 10 == 0 { 0 } else { i }, contents: 0 })
+  shown = List.filled_by(50_000, j => {
+    Row { id: all[2 * j].id, contents: if j % 5 == 0 { 0 } else { highlight } }
+  })
+
+  // Four rows lie between two separators of the short list, and no two are neighbors in the long.
+  removals = List.filled_by(50_000, k => remove(99_999 - 2 * k, 1))
+  in_fours = List.filled_by(10_000 * highlight, k => refresh(5 * k + 1, 4))
+  expect quick_steps_between(all, shown, hashing) == removals + in_fours
+
+  insertions = List.filled_by(50_000, k => insert(2 * k + 1, 1))
+  singly = List.filled_by(40_000 * highlight, k => refresh(10 * (k / 4) + 2 * (k % 4) + 2, 1))
+  expect quick_steps_between(shown, all, hashing) == insertions + singly
 }
