@@ -427,3 +427,33 @@ test "filtering 100,000 rows with separators is quick, and so is clearing the fi
   singly = List.filled_by(40_000 * highlight, k => refresh(10 * (k / 4) + 2 * (k % 4) + 2, 1))
   expect quick_steps_between(shown, all, hashing) == insertions + singly
 }
+
+// A list, and what's left of it when anything from a few rows to nearly all are taken out, singly
+// or in blocks. Its rows may be anything from all duplicates to all unique.
+fn drawn_filtering(edit rng: random.Rng, longest: Size) -> (List<Row>, List<Row>) {
+  identities = [1, 2, 5, 30, 1_000_000][rng.below(5)]
+  all = List.filled_by(rng.below(longest), _ => {
+    Row { id: rng.below(identities), contents: rng.below(3) }
+  })
+
+  (percent, block) = (rng.below(101), [1, 3, 40][rng.below(3)])
+  var shown = List<Row>()
+  for rows in all.chunks(block) {
+    if rng.below(100) < percent { shown.extend(rows) }
+  }
+
+  (all, shown)
+}
+
+test "only taking rows out, or only adding them, is quick, whatever their contents" (seed: u64) {
+  var rng = random.new(seed)
+  (all, kept) = drawn_filtering(edit rng, 2000)
+  rarity = [1, 500, 1_000_000][rng.below(3)]
+  shown = kept.map(row => if rng.below(rarity) == 0 { Row { ..row, contents: 9 } } else { row })
+  for hashing in Hashing.all {
+    for (before, after) in [(all, shown), (shown, all)] {
+      steps = quick_steps_between(before, after, hashing)
+      expect apply(steps, before, after).map(widget => widget.row) == after
+    }
+  }
+}
