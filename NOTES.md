@@ -2,7 +2,6 @@
 
 ## Open questions about the spec
 - **Should contents decide which duplicates are paired?** Today only identity and position do. If the user selects the first of two neighboring copies and deletes it, the steps remove the second and refresh the first, so a row that they never selected is selected, and a second Delete would take it. Preferring copies with equal contents would mend that case, but would ask `same_contents` about more pairs.
-- **Does a large change have to be quick when thousands of rows share an identity?** The spec sets no time, and today it takes seconds or minutes (README.md, Long lists). Setting aside the rows that have no partner before the search would speed up filtering, inserting and replacing, but not sorting.
 
 ## Rules that must always hold
 1. Applying the steps in order turns my old list into exactly the new one, even with duplicate identities. No step reaches outside the list.

@@ -64,7 +64,7 @@ export fn compare(
 
 // Follows the same rules as `compare`, and is much faster if many rows of a long list have changed,
 // unless thousands of rows share an identity. Where several choices move equally few rows, the two
-// may choose differently.
+// may choose differently. A change that only takes rows out, or only adds them, is quick with both.
 //
 // `old_hash` and `new_hash` give a hash of a row's identity, such as its id. Rows with the same
 // identity need the same hash, or they may be removed and reinserted. Other rows may share one too,

@@ -57,6 +57,11 @@ pub spec fn is_next_pair(region: Region, end: End, i: Int, j: Int, same_row: Sam
   }
 }
 
+// Every row of a region's shorter stretch can stay.
+pub spec fn can_keep_shorter(region: Region, same_row: SameRow) -> Bool {
+  between(region.from, region.to, same_row) == region.shorter_size()
+}
+
 // Searching each side of this split by itself keeps as many rows as the whole region can.
 pub spec fn loses_nothing(split: Split, region: Region, same_row: SameRow) -> Bool {
   between(region.from, region.to, same_row) <= match split {

@@ -2,7 +2,9 @@
 
 import ./ask { SameRow }
 import ./hash_index { HashIndex }
-import ./longest { between, is_next_pair, longest, loses_nothing, pairs_add_up }
+import ./longest {
+  between, can_keep_shorter, grows, is_next_pair, longest, loses_nothing, pairs_add_up,
+}
 import ./myers
 import ./promises { hashes_agree }
 import ./region { Point, Region, Split }
@@ -44,9 +46,92 @@ pub fn rows_in_order(
     rows_in(result) >= longest(0, 0, old_size, new_size, same_row)
   }
 
+  whole = Region.whole(old_size, new_size)
+  inner = trimmed(whole, same_row)
   var runs = List<Run>(), index = HashIndex.empty()
-  collect(edit runs, Region.whole(old_size, new_size), edit index, old_hash, new_hash, same_row)
+  add_run(edit runs, whole.from, inner.from)
+
+  // Myers' algorithm is slow on a filtered list, and hashes don't help among duplicates.
+  if not keep_shorter(edit runs, inner, same_row) {
+    collect(edit runs, inner, edit index, old_hash, new_hash, same_row)
+  }
+
+  add_run(edit runs, inner.to, whole.to)
   runs
+}
+
+// Adds runs that keep every row of a region's shorter stretch, in one pass down both. If the longer
+// one doesn't have them all in order, it adds nothing and returns false.
+fn keep_shorter(edit runs: List<Run>, region: Region, same_row: SameRow) -> Bool {
+  claim if can_keep_shorter(region, same_row) { result }
+  claim if result { rows_in(runs) == rows_in(old runs) + region.shorter_size() }
+  claim if not result { runs == old runs }
+  claim if are_in_order(old runs, region.from) { are_in_order(runs, region.to) }
+  claim if every run in old runs { run.matches(same_row) } {
+    every run in runs { run.matches(same_row) }
+  }
+
+  var scan = Scan { runs, rest: region }
+  if not scan.finish(same_row) { return false }
+  runs = scan.runs
+  true
+}
+
+// The runs that a pass down both lists has found, and the rows that it has yet to reach.
+type Scan { runs: List<Run>, rest: Region }
+
+spec fn Scan.most_kept(self) -> Int { rows_in(@runs) + @rest.shorter_size() }
+
+fn Scan.finish(edit self, same_row: SameRow) -> Bool {
+  // The prover infers the loop's invariants from these claims (see AGENTS.md).
+  claim if can_keep_shorter(old @rest, same_row) { result and can_keep_shorter(@rest, same_row) }
+  claim @most_kept() == (old self).most_kept() and @rest.to == old @rest.to
+  claim if result { @rest.shorter_size() == 0 }
+  claim if are_in_order(old @runs, old @rest.from) { are_in_order(@runs, @rest.from) }
+  claim if every run in old @runs { run.matches(same_row) } {
+    every run in @runs { run.matches(same_row) }
+  }
+
+  while @rest.shorter_size() > 0 {
+    if not @advance(same_row) { return false }
+  }
+
+  true
+}
+
+// Keeps the rows that match, and then passes over a row of the longer stretch. Returns false if
+// neither has a row to spare.
+fn Scan.advance(edit self, same_row: SameRow) -> Bool {
+  claim if can_keep_shorter(old @rest, same_row) {
+    result and can_keep_shorter(@rest, same_row)
+  } by {
+    start = old @rest
+    kept = start.shorter_size() - @rest.shorter_size()
+    if @rest.shorter_size() > 0 {
+      grows(start, :bottom, start.old_size() - kept - 1, start.new_size() - kept - 1, same_row)
+    }
+  }
+
+  claim @most_kept() == (old self).most_kept() and @rest.to == old @rest.to
+  claim if are_in_order(old @runs, old @rest.from) { are_in_order(@runs, @rest.from) }
+  claim if every run in old @runs { run.matches(same_row) } {
+    every run in @runs { run.matches(same_row) }
+  }
+
+  next = @rest.from.down(common_head(@rest, same_row))
+  add_run(edit @runs, @rest.from, next)
+  @rest.from = next
+
+  if @rest.shorter_size() == 0 { return true }
+  if @rest.old_size() > @rest.new_size() {
+    @rest.from.old_row += 1
+  } else if @rest.new_size() > @rest.old_size() {
+    @rest.from.new_row += 1
+  } else {
+    return false
+  }
+
+  true
 }
 
 // Adds the runs of one region, which lies below those that were found so far.
@@ -74,16 +159,12 @@ fn collect(
   claim before ask.old_hash(i, _) { i < region.to.old_row }
   claim before ask.new_hash(j, _) { j < region.to.new_row }
 
-  head = common_head(region, same_row)
-  from = region.from.down(head)
-  tail = common_tail(Region { from, to: region.to }, same_row)
-  to = region.to.up(tail)
+  inner = trimmed(region, same_row)
+  Region { from, to } = inner
+  add_run(edit runs, region.from, from)
 
-  if head > 0 { runs.push(Run { start: region.from, size: head }) }
-
-  if from.old_row < to.old_row
-      and from.new_row < to.new_row
-      and split(Region { from, to }, edit index, old_hash, new_hash, same_row) is :through(middle) {
+  if inner.shorter_size() > 0
+      and split(inner, edit index, old_hash, new_hash, same_row) is :through(middle) {
     if middle == from or middle == to { panic("same_row changed its answer during the call") }
     (above, below) = (Region { from, to: middle }, Region { from: middle, to })
 
@@ -92,7 +173,14 @@ fn collect(
     collect(edit runs, below, edit index, old_hash, new_hash, same_row)
   }
 
-  if tail > 0 { runs.push(Run { start: to, size: tail }) }
+  add_run(edit runs, to, region.to)
+}
+
+// Adds the rows between two points, if there are any.
+fn add_run(edit runs: List<Run>, from: Point, to: Point) {
+  if from != to {
+    runs.push(Run { start: from, size: to.old_row - from.old_row })
+  }
 }
 
 // Roughly what the hash index spends on a row or a pair, in steps of Myers' algorithm. This only
@@ -126,6 +214,14 @@ fn split(
   }
 
   index.split(region, same_row)
+}
+
+// What's left of a region without the rows that match at its top and at its bottom.
+fn trimmed(region: Region, same_row: SameRow) -> Region {
+  claim region.contains(result)
+
+  from = region.from.down(common_head(region, same_row))
+  Region { from, to: region.to.up(common_tail(Region { from, to: region.to }, same_row)) }
 }
 
 fn common_head(region: Region, same_row: SameRow) -> Size {

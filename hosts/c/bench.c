@@ -2,8 +2,9 @@
 //
 //     bench ROWS [unhashed]
 //
-// It also counts the callbacks' questions, and fails if a hashed comparison asks too many. Unlike a
-// time, that count is the same on every machine.
+// It also counts the callbacks' questions, and fails if a comparison that should be quick asks too
+// many. Unlike a time, that count is the same on every machine. Filtering needs no hashes to be
+// quick, so it's always timed both ways.
 #include "rowdiff.h"
 
 #include <stdio.h>
@@ -13,7 +14,7 @@
 
 enum { MAX_QUESTIONS_PER_ROW = 100 };
 
-typedef struct { uint64_t *old, *new; int64_t size, questions; } Lists;
+typedef struct { uint64_t *old, *new; int64_t size, new_size, questions; } Lists;
 
 static bool same_row(void *context, int64_t old_row, int64_t new_row) {
   Lists *lists = context;
@@ -59,27 +60,45 @@ static void shuffled_triples(Lists *lists) {
   shuffled(lists);
 }
 
+static void filtered(Lists *lists) {
+  lists->new_size = (lists->size + 1) / 2;
+  for (int64_t j = 0; j < lists->new_size; j++) lists->new[j] = lists->old[2 * j];
+}
+
+static void filtered_sections(Lists *lists) {
+  for (int64_t i = 0; i < lists->size; i += 10) lists->old[i] = 0;
+  filtered(lists);
+}
+
+static void filter_cleared(Lists *lists) {
+  filtered_sections(lists);
+  *lists = (Lists){lists->new, lists->old, lists->new_size, lists->size, 0};
+}
+
+// Returns whether the comparison asked few enough questions to be called quick.
 static bool measure(const char *name, void (*change)(Lists *), int64_t size, bool is_hashed) {
-  Lists lists = {malloc(size * sizeof(uint64_t)), malloc(size * sizeof(uint64_t)), size, 0};
+  Lists lists = {malloc(size * sizeof(uint64_t)), malloc(size * sizeof(uint64_t)), size, size, 0};
   if (!lists.old || !lists.new) abort();
   for (int64_t i = 0; i < size; i++) lists.old[i] = lists.new[i] = i * 0x9e3779b97f4a7c15u;
   change(&lists);
 
-  rowdiff_View view = {.top = size / 2};
+  rowdiff_View view = {.top = lists.size / 2};
   clock_t start = clock();
   rowdiff_ChangesOrBadView result =
-      is_hashed ? rowdiff_compare_hashed(size, size, &view, id_of, lists.old, id_of, lists.new,
-                                         same_row, &lists, same_contents, &lists)
-                : rowdiff_compare(size, size, &view, same_row, &lists, same_contents, &lists);
+      is_hashed ? rowdiff_compare_hashed(lists.size, lists.new_size, &view, id_of, lists.old, id_of,
+                                         lists.new, same_row, &lists, same_contents, &lists)
+                : rowdiff_compare(lists.size, lists.new_size, &view, same_row, &lists,
+                                  same_contents, &lists);
   double ms = 1000.0 * (clock() - start) / CLOCKS_PER_SEC;
   if (result.kind != rowdiff_ChangesOrBadView_ok) abort();
 
-  printf("%-18s %9.1f ms %8zu steps %9.1f questions a row\n", name, ms, result.ok.steps.size,
+  printf("%-18s %-8s %9.1f ms %8zu steps %9.1f questions a row\n", name,
+         is_hashed ? "hashed" : "unhashed", ms, result.ok.steps.size,
          (double)lists.questions / size);
   rowdiff_drop_Changes(&result.ok);
   free(lists.old);
   free(lists.new);
-  return !is_hashed || lists.questions <= MAX_QUESTIONS_PER_ROW * size;
+  return lists.questions <= MAX_QUESTIONS_PER_ROW * size;
 }
 
 int main(int argc, char **argv) {
@@ -97,6 +116,14 @@ int main(int argc, char **argv) {
   is_quick &= measure("reversed", reversed, size, is_hashed);
   is_quick &= measure("shuffled", shuffled, size, is_hashed);
   is_quick &= measure("shuffled triples", shuffled_triples, size, is_hashed);
+  is_quick |= !is_hashed;  // Without hashes, those may be slow.
+
+  for (int with_hashes = 0; with_hashes < 2; with_hashes++) {
+    is_quick &= measure("filtered", filtered, size, with_hashes);
+    is_quick &= measure("filtered sections", filtered_sections, size, with_hashes);
+    is_quick &= measure("filter cleared", filter_cleared, size, with_hashes);
+  }
+
   if (!is_quick) fputs("A comparison asked too many questions.\n", stderr);
   return !is_quick;
 }

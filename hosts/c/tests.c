@@ -156,17 +156,18 @@ static void test_a_call_that_stops_can_be_survived(void) {
   CHECK(try_compare(&small, &(Lists){.old.size = MAX_ROWS}) == rowdiff_OUT_OF_MEMORY);
 }
 
-static bool no_twice_then_yes(void *questions, int64_t old_row, int64_t new_row) {
+// It takes six questions to get as far as Myers' algorithm, which then hears the opposite.
+static bool six_noes_then_yes(void *questions, int64_t old_row, int64_t new_row) {
   (void)old_row, (void)new_row;
-  return ++*(int *)questions > 2;
+  return ++*(int *)questions > 6;
 }
 
 static void test_a_callback_that_contradicts_itself_is_named(void) {
   rowdiff_Heap heap = {0};
   rowdiff_View view = {0};
   int questions = 0;
-  CHECK(rowdiff_TRY(&heap, rowdiff_compare(3, 2, &view, no_twice_then_yes, &questions,
-                                           no_twice_then_yes, &questions)) == rowdiff_PANICKED);
+  CHECK(rowdiff_TRY(&heap, rowdiff_compare(3, 2, &view, six_noes_then_yes, &questions,
+                                           six_noes_then_yes, &questions)) == rowdiff_PANICKED);
   CHECK(strstr(rowdiff_stopped(), "same_row changed its answer"));
 }
 
