@@ -457,3 +457,24 @@ test "only taking rows out, or only adding them, is quick, whatever their conten
     }
   }
 }
+
+test "deleting a row doesn't pass its selection to its twin" {
+  (before, after, steps) = ("a1 a2 b", "a2 b", [remove(0, 1)])
+  expect_changes(before, after, View { selection: [0] }, steps, View {})
+  expect_changes(before, after, View { selection: [1] }, steps, View { selection: [0] })
+}
+
+test "nor does deleting rows in several places" {
+  view = View { selection: [4, 0, 2], top: 2 }
+  steps = [remove(3, 1), remove(0, 2)]
+  expect_changes("a1 b a2 c a3 d", "a2 a3 d", view, steps, View { selection: [1, 0], top: 0 })
+}
+
+test "a twin that's added above a row takes neither its selection nor the top" {
+  view = View { selection: [0], top: 0 }
+  expect_changes("a1 b", "a2 a1 b", view, [insert(0, 1)], View { selection: [1], top: 1 })
+}
+
+test "a block is removed in one step, even if it has a copy of the row after it" {
+  expect_changes("x q s r s t", "x s t", View { selection: [1, 2, 3] }, [remove(1, 3)], View {})
+}
