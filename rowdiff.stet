@@ -5,7 +5,8 @@ import ./core/fewest { no_steps_move_fewer }
 import ./core/matching { Matching }
 import ./core/promises {
   are_ordered_and_grouped, hashes_agree, is_view_of, keeps_place, leaves_most_in_place,
-  moves_fewest, reinserts_nothing, removes_by_old_index, replaces_top, shows_new_list,
+  moves_fewest, only_loses_or_gains_rows, only_removes_or_inserts, reinserts_nothing,
+  removes_by_old_index, replaces_top, shows_new_list,
 }
 import ./core/screen { moved_rows, replayed }
 import ./core/search
@@ -55,6 +56,11 @@ export fn compare(
 
   claim if succeeds { moves_fewest(old_size, new_size, result.steps, same_row) }
 
+  // No row is taken for a twin that looks different, since it would have to be refreshed.
+  claim if succeeds and only_loses_or_gains_rows(old_size, new_size, same_row, same_contents) {
+    only_removes_or_inserts(old_size, new_size, result.steps)
+  }
+
   // The callbacks are only asked about rows that exist, whatever they answer.
   claim before ask.same_row(i, j, _) { i < old_size and j < new_size }
   claim before ask.same_contents(i, j, _) { i < old_size and j < new_size }
@@ -102,6 +108,11 @@ export fn compare_hashed(
     moves_fewest(old_size, new_size, result.steps, same_row)
   } by {
     no_steps_move_fewer(old_size, new_size, result.steps, same_row)
+  }
+
+  // No row is taken for a twin that looks different, since it would have to be refreshed.
+  claim if succeeds and only_loses_or_gains_rows(old_size, new_size, same_row, same_contents) {
+    only_removes_or_inserts(old_size, new_size, result.steps)
   }
 
   // The callbacks are only asked about rows that exist, whatever they answer.

@@ -478,3 +478,44 @@ test "a twin that's added above a row takes neither its selection nor the top" {
 test "a block is removed in one step, even if it has a copy of the row after it" {
   expect_changes("x q s r s t", "x s t", View { selection: [1, 2, 3] }, [remove(1, 3)], View {})
 }
+
+// Going from `all` to `shown`, which is some of its rows, only removes, and going back only
+// inserts.
+fn expect_twins_told_apart(all: [Row], shown: [Row]) {
+  is_one_block = any at in 0..=shown.size {
+    all[..at] == shown[..at] and all[at + all.size - shown.size..] == shown[at..]
+  }
+
+  for hashing in Hashing.all {
+    for (before, after) in [(all, shown), (shown, all)] {
+      view = View { selection: List.filled_by(before.size, i => i) }
+      Changes { steps, view: new_view } = changes_between(before, after, view, hashing)
+      expect steps.all(step => if before == all { step is :remove(_) } else { step is :insert(_) })
+      if is_one_block { expect steps.size == Int(all != shown) }
+
+      // Each row that's still selected looks as it did.
+      expect new_view.selection.map(j => after[j]) == shown
+      screen = apply(steps, before, after)
+      for j in new_view.selection { expect screen[j].old_row.map(i => before[i]) == after[j] }
+    }
+  }
+}
+
+test "twins are told apart, whichever rows a short list loses or gains" {
+  for word in all_words("aAb", 5) {
+    all = rows_of(word)
+    for chosen in 0..1 << all.size {
+      kept = List.filled_by(all.size, i => i).filter(i => ((chosen >> i) & 1) == 1)
+      expect_twins_told_apart(all, kept.map(i => all[i]))
+    }
+  }
+}
+
+test "and whichever a longer one does, in one block or in many" (seed: u64) {
+  var rng = random.new(seed)
+  (all, shown) = drawn_filtering(edit rng, 100)
+  expect_twins_told_apart(all, shown)
+
+  at = rng.below(all.size + 1)
+  expect_twins_told_apart(all, all[..at] + all[at + rng.below(all.size - at + 1)..])
+}

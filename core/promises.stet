@@ -45,6 +45,26 @@ pub spec fn reinserts_nothing(
   }
 }
 
+// One list is just the other with rows taken out. All of its rows are there in the same order, with
+// the same identity and contents.
+pub spec fn only_loses_or_gains_rows(
+  old_size: Size,
+  new_size: Size,
+  same_row: SameRow,
+  same_contents: fn(Size, Size) -> Bool,
+) -> Bool {
+  old_size != new_size
+    and longest(0, 0, old_size, new_size, (i, j) => same_row(i, j) and same_contents(i, j))
+      == min(old_size, new_size)
+}
+
+// The steps are only removals if the list got shorter, and otherwise only insertions.
+pub spec fn only_removes_or_inserts(old_size: Size, new_size: Size, steps: [Step]) -> Bool {
+  every step in steps {
+    if new_size < old_size { step is :remove(_) } else { step is :insert(_) }
+  }
+}
+
 pub spec fn kept_count(cells: [Cell]) -> Int { cells.count(cell => cell is not :inserted(_)) }
 
 // The steps keep a longest common subsequence's worth of rows without moving them.
