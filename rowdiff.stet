@@ -11,6 +11,7 @@ import ./core/promises {
 import ./core/screen { moved_rows, replayed }
 import ./core/search
 import ./core/steps { Step, steps_for }
+import ./core/twins
 import ./core/view { BadView, View }
 
 pub data Changes {
@@ -27,6 +28,10 @@ pub data Changes {
 // Each callback is given the index of an old row, and then that of a new row. `same_row` says
 // whether they have the same identity. `same_contents` is only asked about rows that do, and says
 // whether they look the same. Neither may change its answers during the call.
+//
+// If the new list is just the old one with rows taken out, the steps are only removals, and if it
+// just has rows added, they're only insertions. Copies that are alike in identity and contents may
+// be taken for one another, and in any other change, so may any rows that share an identity.
 export fn compare(
   old_size: Size,
   new_size: Size,
@@ -123,7 +128,8 @@ export fn compare_hashed(
 
   if view.problem(old_size) is some(problem) { fail problem }
 
-  runs = search.rows_in_order(old_size, new_size, old_hash, new_hash, same_row)
+  by_identity = search.rows_in_order(old_size, new_size, old_hash, new_hash, same_row)
+  runs = twins.told_apart(by_identity, old_size, new_size, same_row, same_contents)
   matching = Matching(old_size, new_size, runs, old_hash, new_hash, same_row)
   Changes { steps: steps_for(matching, same_contents), view: view.followed(matching) }
 }

@@ -286,8 +286,14 @@ test "the rules hold for a list that's sorted another way, with some duplicates"
   expect_rules(before, after)
 }
 
+// Whether one list is the other with rows taken out.
+fn is_filtered<T: Equal>(before: [T], after: [T]) -> Bool {
+  before.size != after.size and most_in_order(before, after) == min(before.size, after.size)
+}
+
 // `same_contents` may be costly, so it's asked about each kept row once, and about nothing else.
-fn expect_contents_asked_once(before: [Row], after: [Row], hashing: Hashing) {
+// Only a change that takes identities out, or adds them, may ask more.
+fn expect_contents_seldom_asked(before: [Row], after: [Row], hashing: Hashing) {
   var asked = List<(Size, Size)>()
   changes = if hashing is :no_hash {
     compare(
@@ -320,14 +326,18 @@ fn expect_contents_asked_once(before: [Row], after: [Row], hashing: Hashing) {
     if widget.old_row is some(i) { kept.push((j, i)) }
   }
 
-  expect asked.sorted() == kept
+  if is_filtered(before.map(row => row.id), after.map(row => row.id)) {
+    expect asked.size <= 2 * (before.size + after.size)
+  } else {
+    expect asked.sorted() == kept
+  }
 }
 
-test "the contents of each kept row are compared once, in short lists" {
-  words = all_words("aAb", 3)
+test "contents are compared no more often than they may be, in short lists" {
+  words = all_words("aAb", 4)
   for before in words {
     for after in words {
-      expect_contents_asked_once(rows_of(before), rows_of(after), :no_hash)
+      expect_contents_seldom_asked(rows_of(before), rows_of(after), :no_hash)
     }
   }
 }
@@ -335,18 +345,38 @@ test "the contents of each kept row are compared once, in short lists" {
 test "and in longer ones" (seed: u64) {
   var rng = random.new(seed)
   (before, after) = drawn_lists(edit rng)
-  for hashing in Hashing.all { expect_contents_asked_once(before, after, hashing) }
+  for hashing in Hashing.all { expect_contents_seldom_asked(before, after, hashing) }
 }
 
-test "duplicates are paired whatever their contents, and from top to bottom" (seed: u64) {
+test "and in a filtered list, whether or not the contents of a row change too" (seed: u64) {
+  var rng = random.new(seed)
+  (all, kept) = drawn_filtering(edit rng, 100)
+  changed = rng.below(2 * kept.size + 1)
+  shown = List.filled_by(kept.size, j => if j == changed {
+    Row { ..kept[j], contents: 9 }
+  } else {
+    kept[j]
+  })
+
+  for hashing in Hashing.all {
+    expect_contents_seldom_asked(all, shown, hashing)
+    expect_contents_seldom_asked(shown, all, hashing)
+  }
+}
+
+test "in other changes, duplicates are paired whatever their contents, and from top to bottom" (
+  seed: u64,
+) {
   var rng = random.new(seed)
   (before, after) = drawn_lists(edit rng)
   hashing = Hashing.all[rng.below(3)]
   steps = changes_between(before, after, View {}, hashing).steps
 
   repainted = before.map(row => Row { ..row, contents: rng.below(3) })
-  expect changes_between(repainted, after, View {}, hashing).steps.filter(s => s is not :refresh(_))
-    == steps.filter(s => s is not :refresh(_))
+  if not is_filtered(before, after) and not is_filtered(repainted, after) {
+    other_steps = changes_between(repainted, after, View {}, hashing).steps
+    expect other_steps.filter(s => s is not :refresh(_)) == steps.filter(s => s is not :refresh(_))
+  }
 
   // Of an identity's copies that didn't stay, the first old one is the first new one, and so on.
   screen = apply(steps, before, after)
@@ -477,6 +507,11 @@ test "a twin that's added above a row takes neither its selection nor the top" {
 
 test "a block is removed in one step, even if it has a copy of the row after it" {
   expect_changes("x q s r s t", "x s t", View { selection: [1, 2, 3] }, [remove(1, 3)], View {})
+}
+
+test "and even if contents change too" {
+  steps = [remove(1, 3), refresh(2, 1)]
+  expect_changes("x q s r s t", "x s t1", View { top: 4 }, steps, View { top: 1 })
 }
 
 // Going from `all` to `shown`, which is some of its rows, only removes, and going back only

@@ -2,6 +2,7 @@
 // searches' proofs share. None of it is built into the library.
 
 import ./ask { SameRow }
+import ./promises { holds_shorter }
 import ./region { End, Point, Region, Split }
 
 pub spec fn is_pair(old_row: Int, new_row: Int, same_row: SameRow) -> Bool {
@@ -171,5 +172,29 @@ pub proof fn pairs_add_up(
   if from < to {
     pairs_add_up(region, end, i, j, from, to - 1, same_row)
     grows(region, end, i + to - 1, j + to - 1, same_row)
+  }
+}
+
+// The first `rows` rows of the shorter list can stay at their places, above `end` in the longer.
+pub proof fn places_can_stay(
+  places: [Size],
+  old_size: Size,
+  new_size: Size,
+  rows: Int,
+  end: Int,
+  same_row: SameRow,
+) {
+  require holds_shorter(places, old_size, new_size, same_row)
+  require 0 <= rows <= places.size, rows == 0 or places[rows - 1] < end
+  decreases end
+  claim if new_size < old_size {
+    longest(0, 0, end, rows, same_row) == rows
+  } else {
+    longest(0, 0, rows, end, same_row) == rows
+  }
+
+  if rows > 0 {
+    rows_above = if places[rows - 1] == end - 1 { rows - 1 } else { rows }
+    places_can_stay(places, old_size, new_size, rows_above, end - 1, same_row)
   }
 }

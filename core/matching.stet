@@ -4,6 +4,8 @@ import ./ask { SameRow }
 import ./region { Point }
 import ./search { Run, are_in_order, rows_in }
 
+part lemmas/matching
+
 // Where a row of the new list comes from, with its index in the old list.
 pub type Origin = inserted | stayed(Size) | moved(Size)
 
@@ -39,10 +41,29 @@ pub spec fn Matching.stayed_rows(self) -> List<Int> {
 
 pub spec fn Matching.stayed_count(self) -> Int { @origins.count(origin => origin is :stayed(_)) }
 
+// Each row that stayed is paired as one of these runs pairs it.
+pub spec fn Matching.stayed_by(self, runs: [Run]) -> Bool {
+  every j, origin in @origins {
+    if origin is :stayed(i) {
+      any run in runs { run.pairs(i, j) }
+    }
+  }
+}
+
 pub spec fn Matching.pairs_only(self, same_row: SameRow) -> Bool {
   every j, origin in @origins {
     if origin.old_row() is some(i) { same_row(i, j) }
   }
+}
+
+// Every row of the shorter list stayed, so no row moved.
+pub spec fn Matching.keeps_shorter(self) -> Bool {
+  (every origin in @origins { origin is not :moved(_) })
+    and if @origins.size < @destinations.size {
+      every origin in @origins { origin is not :inserted }
+    } else {
+      every destination in @destinations { destination is not none }
+    }
 }
 
 // No removed row is the same as an inserted one, unless their hashes hide that.
@@ -74,6 +95,11 @@ pub fn Matching.new(
   claim result.destinations.size == old_size and result.origins.size == new_size
   claim result.stayed_count() == rows_in(runs)
   claim if every run in runs { run.matches(same_row) } { result.pairs_only(same_row) }
+  claim result.stayed_by(runs)
+  claim if rows_in(runs) == min(old_size, new_size) { result.keeps_shorter() } by {
+    all_of_shorter_stayed(result)
+  }
+
   claim result.pairs_all(old_hash, new_hash, same_row)
   claim before ask.same_row(i, j, _) { i < old_size and j < new_size }
 
@@ -85,6 +111,7 @@ pub fn Matching.new(
   for k, run in runs {
     invariant if k < runs.size { matching.is_above(runs[k].start) }
     invariant matching.stayed_count() == rows_in(runs[..k])
+    invariant matching.stayed_by(runs)
 
     matching.keep_run(run)
   }
@@ -133,6 +160,10 @@ fn Matching.pair_moved_rows(
   proved require has_only_unpaired(unpaired, @destinations, 0)
   claim @destinations.size == old @destinations.size and @origins.size == old @origins.size
   claim @stayed_count() == (old self).stayed_count()
+  claim every j, origin in @origins {
+    if origin is :stayed(_) { origin == (old @origins)[j] }
+  }
+
   claim if (old self).pairs_only(same_row) { @pairs_only(same_row) }
   claim only_lost_paired(old unpaired, unpaired, @destinations)
   claim every i, destination in @destinations {

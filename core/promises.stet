@@ -53,9 +53,24 @@ pub spec fn only_loses_or_gains_rows(
   same_row: SameRow,
   same_contents: fn(Size, Size) -> Bool,
 ) -> Bool {
-  old_size != new_size
-    and longest(0, 0, old_size, new_size, (i, j) => same_row(i, j) and same_contents(i, j))
-      == min(old_size, new_size)
+  old_size != new_size and any places: List<Size> {
+    holds_shorter(places, old_size, new_size, same_row)
+      and holds_shorter(places, old_size, new_size, same_contents)
+  }
+}
+
+// These places go down the longer list, and have a match for each row of the shorter one in turn.
+pub spec fn holds_shorter(
+  places: [Size],
+  old_size: Size,
+  new_size: Size,
+  is_match: fn(Size, Size) -> Bool,
+) -> Bool {
+  places.size == min(old_size, new_size) and every row, place in places {
+    (row == 0 or places[row - 1] < place)
+      and place < max(old_size, new_size)
+      and if new_size < old_size { is_match(place, row) } else { is_match(row, place) }
+  }
 }
 
 // The steps are only removals if the list got shorter, and otherwise only insertions.

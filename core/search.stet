@@ -4,9 +4,10 @@ import ./ask { SameRow }
 import ./hash_index { HashIndex }
 import ./longest {
   between, can_keep_shorter, grows, is_next_pair, longest, loses_nothing, pairs_add_up,
+  places_can_stay,
 }
 import ./myers
-import ./promises { hashes_agree }
+import ./promises { hashes_agree, holds_shorter }
 import ./region { Point, Region, Split }
 
 // Rows that follow one another in both lists.
@@ -21,6 +22,10 @@ pub spec fn Run.ends_by(self, point: Point) -> Bool {
 pub spec fn are_in_order(runs: [Run], end: Point) -> Bool {
   (every run in runs { run.ends_by(end) })
     and every k in 1..runs.size { runs[k - 1].ends_by(runs[k].start) }
+}
+
+pub spec fn Run.pairs(self, old_row: Int, new_row: Int) -> Bool {
+  0 <= new_row - @start.new_row < @size and old_row - @start.old_row == new_row - @start.new_row
 }
 
 pub spec fn Run.matches(self, same_row: SameRow) -> Bool {
@@ -46,6 +51,12 @@ pub fn rows_in_order(
     rows_in(result) >= longest(0, 0, old_size, new_size, same_row)
   }
 
+  claim every places: List<Size> {
+    if holds_shorter(places, old_size, new_size, same_row) { rows_in(result) == places.size }
+  } by {
+    places_can_stay(places, old_size, new_size, places.size, max(old_size, new_size), same_row)
+  }
+
   whole = Region.whole(old_size, new_size)
   inner = trimmed(whole, same_row)
   var runs = List<Run>(), index = HashIndex.empty()
@@ -56,6 +67,30 @@ pub fn rows_in_order(
     collect(edit runs, inner, edit index, old_hash, new_hash, same_row)
   }
 
+  add_run(edit runs, inner.to, whole.to)
+  runs
+}
+
+// Returns runs that keep every row of the shorter list, if the longer one has them all in order. If
+// the rest can be a single block, it is.
+pub fn shorter_in_order(old_size: Size, new_size: Size, same_row: SameRow) -> List<Run>? {
+  claim every places: List<Size> {
+    if holds_shorter(places, old_size, new_size, same_row) { result is not none }
+  } by {
+    places_can_stay(places, old_size, new_size, places.size, max(old_size, new_size), same_row)
+  }
+
+  claim if result is some(runs) {
+    rows_in(runs) == min(old_size, new_size)
+      and are_in_order(runs, Point { old_row: old_size, new_row: new_size })
+      and every run in runs { run.matches(same_row) }
+  }
+
+  whole = Region.whole(old_size, new_size)
+  inner = trimmed(whole, same_row)
+  var runs = List<Run>()
+  add_run(edit runs, whole.from, inner.from)
+  if not keep_shorter(edit runs, inner, same_row) { return none }
   add_run(edit runs, inner.to, whole.to)
   runs
 }

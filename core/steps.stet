@@ -3,7 +3,8 @@
 import ./ask
 import ./matching { Matching, Origin }
 import ./promises {
-  are_ordered_and_grouped, kept_count, may_follow, removes_by_old_index, stage, stayed_rows,
+  are_ordered_and_grouped, kept_count, may_follow, only_removes_or_inserts, removes_by_old_index,
+  stage, stayed_rows,
 }
 import ./screen { Cell, applied, moved_rows, new_rows, old_rows, picked_up, replayed }
 import ./totals { Totals }
@@ -75,6 +76,10 @@ pub fn steps_for(matching: Matching, same_contents: fn(Size, Size) -> Bool) -> L
     removals_keep_indexes(matching.destinations.size, result)
   }
 
+  claim if matching.keeps_shorter() and matching.pairs_only(same_contents) {
+    only_removes_or_inserts(matching.destinations.size, matching.origins.size, result)
+  }
+
   var steps = removals(matching.destinations)
   add_moves(edit steps, matching)
   add_insertions(edit steps, matching)
@@ -85,6 +90,8 @@ pub fn steps_for(matching: Matching, same_contents: fn(Size, Size) -> Bool) -> L
 fn removals(destinations: [Size?]) -> List<Step> {
   claim replayed(destinations.size, result) == survivors(destinations, 0, destinations.size)
   claim has_reached(result, 1) and moved_rows(destinations.size, result) == []
+  claim every step in result { step is :remove(_) }
+  claim if every destination in destinations { destination is not none } { result == [] }
 
   removed = stretches(destinations.size, row => destinations[row] is none)
   var steps = List<Step>()
@@ -108,6 +115,11 @@ fn add_insertions(edit steps: List<Step>, matching: Matching) {
   proved require has_reached(steps, 2)
   claim replayed(old_size, steps) == placed(matching.origins, matching.origins.size)
   claim has_reached(steps, 3) and moved_rows(old_size, steps) == moved_rows(old_size, old steps)
+  claim if old steps == [] {
+    every step in steps { step is :insert(_) }
+  }
+
+  claim if every origin in matching.origins { origin is not :inserted } { steps == old steps }
 
   origins = matching.origins
   inserted = stretches(origins.size, row => origins[row] is :inserted)
@@ -149,6 +161,7 @@ fn add_refreshes(edit steps: List<Step>, matching: Matching, is_changed: [Bool])
   proved require has_reached(steps, 3)
   claim replayed(old_size, steps) == refreshed_to(origins, is_changed, origins.size)
   claim has_reached(steps, 4) and moved_rows(old_size, steps) == moved_rows(old_size, old steps)
+  claim if not is_changed.has(true) { steps == old steps }
 
   changed = stretches(is_changed.size, row => is_changed[row])
   for k, rows in changed {
@@ -215,6 +228,7 @@ fn add_moves(edit steps: List<Step>, matching: Matching) {
   claim replayed(old_size, steps) == sources(matching.origins, 0, matching.origins.size)
   claim has_reached(steps, 2)
   claim moved_rows(old_size, steps) == movers(matching.origins, matching.origins.size)
+  claim if every origin in matching.origins { origin is not :moved(_) } { steps == old steps }
 
   (origins, destinations) = (matching.origins, matching.destinations)
   if not origins.any(origin => origin is :moved(_)) {
