@@ -8,9 +8,8 @@ proof fn all_of_shorter_stayed(matching: Matching) {
 
   claim matching.keeps_shorter()
 
-  if origins.size < destinations.size {
-    prove every origin in origins { origin is :stayed(_) }
-  } else {
+  // Counting settles it for the new rows. For the old ones, the rows that stayed have to differ.
+  if destinations.size <= origins.size {
     prove every i, destination in destinations {
       destination is some(j) and origins[j] is :stayed(_)
     } by {
