@@ -17,9 +17,10 @@ import ./core/view { BadView, View }
 pub data Changes {
   // Apply these in order: removals, then moves, then insertions, then refreshes.
   steps: List<Step>,
-  // The user's place in the new list. Rows that were removed have left the selection. If the top
-  // row was removed, the new top is the row that now follows the nearest one above it that stayed
-  // in order. It's the first row if there's no such row, and the last if none follows it.
+  // The user's place in the new list. Rows that were removed have left the selection. A top or
+  // focused row that was removed gives way to the row in its old place, which now follows the
+  // nearest one above it that stayed in order. That's the first row if there's no such row, and the
+  // last if none follows it. An empty list has no focus.
   view: View,
 }
 

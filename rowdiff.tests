@@ -131,10 +131,9 @@ fn expect_neighbors_move_together(screen: [Widget]) {
   }
 }
 
-// The top row, or else the one that follows the nearest row above it that stayed, or the first.
-fn top_on(screen: [Widget], old_top: Int) -> Int {
-  if index_on(screen, old_top) is some(top) { return top }
-  for old_row in reverse 0..old_top {
+// The row that follows the nearest one above this one that stayed, or else the first.
+fn old_place_on(screen: [Widget], row: Int) -> Int {
+  for old_row in reverse 0..row {
     if index_on(screen, old_row) is some(above) and screen[above].stayed() {
       return if above + 1 < screen.size { above + 1 } else { above }
     }
@@ -143,11 +142,22 @@ fn top_on(screen: [Widget], old_top: Int) -> Int {
   0
 }
 
+fn top_on(screen: [Widget], old_top: Int) -> Int {
+  index_on(screen, old_top) else old_place_on(screen, old_top)
+}
+
+fn focus_on(screen: [Widget], old_focus: Int?) -> Int? {
+  row = try old_focus
+  if screen.is_empty() { return none }
+  index_on(screen, row) else old_place_on(screen, row)
+}
+
 fn expect_place(view: View, before: [Row], after: [Row], hashing: Hashing) {
   changes = changes_between(before, after, view, hashing)
   screen = apply(changes.steps, before, after)
   expect changes.view.selection == view.selection.filter_map(i => index_on(screen, i))
   expect changes.view.top == top_on(screen, view.top)
+  expect changes.view.focus == focus_on(screen, view.focus)
 }
 
 // Checks the rules in NOTES.md.
@@ -235,16 +245,16 @@ test "the rules hold for longer lists, from all duplicates to all unique" (seed:
   expect_rules(before, after)
 }
 
-test "any top row is followed or replaced, however five rows are picked and ordered" {
+test "any top or focus is followed or replaced, however five rows are picked and ordered" {
   for after in all_words("abcdex", 5) {
     if Set.of(after.bytes).size < after.size { continue }
     for top in 0..5 {
-      expect_place(View { top }, rows_of("abcde"), rows_of(after), :no_hash)
+      expect_place(View { top, focus: 4 - top }, rows_of("abcde"), rows_of(after), :no_hash)
     }
   }
 }
 
-test "each removed top is replaced, and a selection in any order is followed" (seed: u64) {
+test "each removed top is replaced, and any focus and selection are followed" (seed: u64) {
   var rng = random.new(seed)
   (before, after) = drawn_lists(edit rng)
   hashing = Hashing.all[rng.below(3)]
@@ -252,7 +262,7 @@ test "each removed top is replaced, and a selection in any order is followed" (s
   for top in 0..before.size {
     if index_on(screen, top) is not none { continue }
     selection = List.filled_by(rng.below(8), _ => rng.below(before.size))
-    expect_place(View { selection, top }, before, after, hashing)
+    expect_place(View { selection, top, focus: rng.below(before.size) }, before, after, hashing)
   }
 }
 
@@ -553,4 +563,18 @@ test "and whichever a longer one does, in one block or in many" (seed: u64) {
 
   at = rng.below(all.size + 1)
   expect_twins_told_apart(all, all[..at] + all[at + rng.below(all.size - at + 1)..])
+}
+
+// The new view, which has to be the same with and without hashes. Each letter is a row.
+fn view_after(before: Str, after: Str, view: View) -> View {
+  views =
+    Hashing.all.map(hashing => changes_between(rows_of(before), rows_of(after), view, hashing).view)
+  expect views.all(other => other == views[0])
+  views[0]
+}
+
+test "a removed row passes on its focus, but not its selection" {
+  view = View { selection: [2, 4], focus: 2 }
+  expect view_after("abcde", "abde", view) == View { selection: [3], focus: 2 }
+  expect view_after("abcde", "", view) == View {}
 }

@@ -34,6 +34,18 @@ pub type Matching {
     }
   }
 
+// The new row that's where an old row used to be, which is just past the rows above it that stayed.
+// A row that moved could take the view anywhere, so it doesn't count.
+pub fn Matching.old_place(self, old_row: Size) -> Size {
+  for above in reverse 0..old_row {
+    if @destinations[above] is some(new_row) and @origins[new_row] is :stayed(_) {
+      return min(new_row + 1, @origins.size - 1)
+    }
+  }
+
+  0
+}
+
 // For each new row, its old index if it stayed, and otherwise -1.
 pub spec fn Matching.stayed_rows(self) -> List<Int> {
   @origins.map(origin => if origin is :stayed(old_row) { Int(old_row) } else { -1 })

@@ -7,16 +7,18 @@ import ./promises { is_next_top, skips_no_row }
 pub data View {
   selection: List<Int> = [],  // The indexes of the selected rows, in any order.
   top: Int = 0,               // The index of the top visible row, or 0 in an empty list.
+  focus: Int? = none,         // The index of the row with the keyboard cursor, if there is one.
 }
 
 // A view names a row that isn't in the old list. Each case has the index that was given.
-pub type BadView = selection_outside(Int) | top_outside(Int)
+pub type BadView = selection_outside(Int) | top_outside(Int) | focus_outside(Int)
 
 BadView is Shown {
   fn text(self) -> Text {
     match self {
       :selection_outside(row) => "the selected row {row} isn't in the old list"
       :top_outside(row) => "the top row {row} isn't in the old list"
+      :focus_outside(row) => "the focused row {row} isn't in the old list"
     }
   }
 }
@@ -27,7 +29,9 @@ pub fn View.problem(self, size: Size) -> BadView? {
     return :selection_outside(row)
   }
 
-  if @top == 0 or 0 <= @top < size { none } else { :top_outside(@top) }
+  if @top != 0 and not 0 <= @top < size { return :top_outside(@top) }
+  if @focus is some(row) and not 0 <= row < size { return :focus_outside(row) }
+  none
 }
 
 // A removed row passes its selection to nobody, since the user's next key might delete that row.
@@ -52,20 +56,17 @@ pub fn View.followed(self, matching: Matching) -> View {
     if matching.destinations[row] is some(new_row) { selection.push(new_row) }
   }
 
-  View { selection, top: new_top(@top, matching) }
-}
-
-fn new_top(top: Size, matching: Matching) -> Size {
-  if matching.destinations.is_empty() or matching.origins.is_empty() { return 0 }
-  if matching.destinations[top] is some(new_row) { return new_row }
-
-  // The top row is gone, and its place is just past the rows above it that stayed. A row that moved
-  // could take the view anywhere, so it doesn't count.
-  for old_row in reverse 0..top {
-    if matching.destinations[old_row] is some(new_row) and matching.origins[new_row] is :stayed(_) {
-      return min(new_row + 1, matching.origins.size - 1)
-    }
+  focus: Int? = if @focus is some(row) and not matching.origins.is_empty() {
+    row_or_place(row, matching)
+  } else {
+    none
   }
 
-  0
+  View { selection, top: row_or_place(@top, matching), focus }
+}
+
+// Where an old row is now, or its old place if it was removed.
+fn row_or_place(row: Size, matching: Matching) -> Size {
+  if matching.destinations.is_empty() { return 0 }
+  matching.destinations[row] else matching.old_place(row)
 }
