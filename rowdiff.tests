@@ -152,6 +152,37 @@ fn focus_on(screen: [Widget], old_focus: Int?) -> Int? {
   index_on(screen, row) else old_place_on(screen, row)
 }
 
+// The old rows that were in the window.
+fn visible_rows(view: View, old_size: Size) -> List<Int> {
+  List.filled_by(min(view.height, old_size - view.top), line => view.top + line)
+}
+
+// How many of these rows of the screen are in a window.
+fn count_in_window(rows: [Int], top: Int, height: Int) -> Int {
+  rows.count(row => row >= top and row - top < height)
+}
+
+// README.md's rules for a window with a height, one by one.
+fn window_top_on(screen: [Widget], old_size: Size, view: View) -> Int {
+  last_top = max(screen.size - view.height, 0)
+  visible = visible_rows(view, old_size)
+  if index_on(screen, view.top) is some(top) and screen[top].stayed() {
+    return top.clamp(0, last_top)
+  }
+
+  left = visible.filter_map(i => index_on(screen, i))
+  place = old_place_on(screen, view.top).clamp(0, last_top)
+  if 2 * count_in_window(left, place, view.height) > visible.size { return place }
+
+  best_first = left.sorted_by(j => (-count_in_window(left, j.clamp(0, last_top), view.height), j))
+  for j in best_first {
+    top = j.clamp(0, last_top)
+    if 2 * count_in_window(left, top, view.height) > visible.size { return top }
+  }
+
+  place
+}
+
 fn expect_place(view: View, before: [Row], after: [Row], hashing: Hashing) {
   changes = changes_between(before, after, view, hashing)
   screen = apply(changes.steps, before, after)
@@ -577,4 +608,92 @@ test "a removed row passes on its focus, but not its selection" {
   view = View { selection: [2, 4], focus: 2 }
   expect view_after("abcde", "abde", view) == View { selection: [3], focus: 2 }
   expect view_after("abcde", "", view) == View {}
+}
+
+fn top_after(before: Str, after: Str, top: Int, height: Int) -> Int {
+  view_after(before, after, View { top, height }).top
+}
+
+test top_after {
+  // With a height, the window doesn't go with one row that's bumped to the front.
+  "abcdefghij", "fabcdeghij", 5, 3    => 6
+  "abcdefghij", "fabcdeghij", 5, 0    => 0
+  // It goes with two rows of three, but not with two of four.
+  "abcdefghij", "adefgbchij", 1, 3    => 5
+  "abcdefghij", "adefgbchij", 1, 4    => 1
+  // A removed top's old place has to show most of the rows, and a top that stayed doesn't.
+  "abcdef", "axcdef", 1, 3            => 1
+  "abcdef", "awxyzcdef", 1, 3         => 5
+  "abcdef", "abwxyzcdef", 1, 3        => 1
+  // Removed rows count in the total, and empty lines don't.
+  "abcf", "uvwxyzf", 0, 4             => 0
+  "abc", "stuvwxyzbc", 0, 6           => 4
+  // The top that shows the most wins, and then the first.
+  "abcde", "uvwbxycdezmnop", 0, 5     => 3
+  "abcdefg", "stubvwxcdefgmnop", 0, 7 => 7
+  // One list is empty.
+  "abc", "", 2, 2                     => 0
+  "", "abc", 0, 2                     => 0
+}
+
+test "a window that loses its last rows fills up from above" {
+  for (height, top) in [(3, 3), (9_223_372_036_854_775_807, 0), (0, 5)] {
+    view = View { selection: [7], top: 5, focus: 7, height }
+    expect view_after("abcdefgh", "abcdef", view) == View { top, focus: 5, height }
+  }
+}
+
+// Checks a view with a height against the model, and then against the rules in NOTES.md.
+fn expect_window(view: View, before: [Row], after: [Row], hashing: Hashing) {
+  Changes { steps, view: new_view } = changes_between(before, after, view, hashing)
+  screen = apply(steps, before, after)
+  plain = changes_between(before, after, View { selection: view.selection }, hashing)
+  expect steps == plain.steps
+  expect new_view == View {
+    ..view,
+    selection: plain.view.selection,
+    top: window_top_on(screen, before.size, view),
+    focus: focus_on(screen, view.focus),
+  }
+
+  (top, height) = (new_view.top, view.height)
+  expect top == 0 or after.size - top >= height
+
+  visible = visible_rows(view, before.size)
+  left = visible.filter_map(i => index_on(screen, i))
+  if any other in 0..after.size { 2 * count_in_window(left, other, height) > visible.size } {
+    expect 2 * count_in_window(left, top, height) > visible.size
+      or (index_on(screen, view.top) is some(row) and 0 <= row - top < height)
+  }
+}
+
+test "every window follows the rules, however five rows are picked and ordered" {
+  set_time_limit(120s)
+  for after in all_words("abcdex", 6) {
+    if Set.of(after.bytes).size < after.size { continue }
+    for top in 0..5 {
+      for height in 1..=6 {
+        expect_window(View { top, height }, rows_of("abcde"), rows_of(after), :no_hash)
+      }
+    }
+  }
+}
+
+fn drawn_window(edit rng: random.Rng, size: Size) -> View {
+  height = [1 + rng.below(8), 1 + rng.below(30), 1 + rng.below(120), Int.max_value()][rng.below(4)]
+  if size == 0 { return View { height } }
+
+  top = rng.below(size)
+  near_top = min(top + rng.below(8), size - 1)
+  focus = [none, some(near_top), some(rng.below(size))][rng.below(3)]
+  View { selection: List.filled_by(rng.below(4), _ => rng.below(size)), top, focus, height }
+}
+
+test "and so do windows on longer lists, from all duplicates to all unique" (seed: u64) {
+  var rng = random.new(seed)
+  (before, after) = drawn_lists(edit rng)
+  for _ in 0..20 {
+    view = drawn_window(edit rng, before.size)
+    expect_window(view, before, after, Hashing.all[rng.below(3)])
+  }
 }

@@ -160,20 +160,21 @@ pub spec fn is_view_of(view: View, size: Size) -> Bool {
   (every row in view.selection { 0 <= row < size }) and 0 <= view.top < max(size, 1)
 }
 
-// A row on the screen is selected exactly if it was before, and the top row is on top if it's
-// there.
+// A row on the screen is selected exactly if it was before. Without a height, the top row is on top
+// if it's there.
 pub spec fn keeps_place(cells: [Cell], before: View, after: View) -> Bool {
   every j, cell in cells {
     after.selection.has(j) == (any i in before.selection { cell.was(i) })
-      and if cell.was(before.top) { after.top == j } else { true }
+      and if before.height == 0 and cell.was(before.top) { after.top == j } else { true }
   }
 }
 
-// If the top row was removed, the new top is the one that `is_next_top` describes, and no row is
-// skipped.
+// Without a height, if the top row was removed, the new top is the one that `is_next_top`
+// describes, and no row is skipped.
 pub spec fn replaces_top(cells: [Cell], moved: [Cell], before: View, after: View) -> Bool {
   stayed = stayed_rows(cells, moved)
-  not is_removed(cells, before.top)
+  before.height != 0
+    or not is_removed(cells, before.top)
     or (is_next_top(stayed, before.top, after.top) and skips_no_row(stayed, before.top, after.top))
 }
 

@@ -2,16 +2,25 @@
 
 import ./matching { Matching }
 import ./promises { is_next_top, skips_no_row }
+import ./window
 
 // The user's place in a list.
 pub data View {
   selection: List<Int> = [],  // The indexes of the selected rows, in any order.
   top: Int = 0,               // The index of the top visible row, or 0 in an empty list.
   focus: Int? = none,         // The index of the row with the keyboard cursor, if there is one.
+  height: Int = 0,            // How many rows the window has room for, or 0 if that isn't known.
 }
 
-// A view names a row that isn't in the old list. Each case has the index that was given.
-pub type BadView = selection_outside(Int) | top_outside(Int) | focus_outside(Int)
+// Why a view is refused. It's the first of these that applies, with the number that was given.
+pub type BadView =
+  // A selected row isn't in the old list.
+  | selection_outside(Int)
+  // The top row isn't in the old list.
+  | top_outside(Int)
+  // The focused row isn't in the old list.
+  | focus_outside(Int)
+  | negative_height(Int)
 
 BadView is Shown {
   fn text(self) -> Text {
@@ -19,6 +28,7 @@ BadView is Shown {
       :selection_outside(row) => "the selected row {row} isn't in the old list"
       :top_outside(row) => "the top row {row} isn't in the old list"
       :focus_outside(row) => "the focused row {row} isn't in the old list"
+      :negative_height(height) => "the height {height} is negative"
     }
   }
 }
@@ -31,6 +41,7 @@ pub fn View.problem(self, size: Size) -> BadView? {
 
   if @top != 0 and not 0 <= @top < size { return :top_outside(@top) }
   if @focus is some(row) and not 0 <= row < size { return :focus_outside(row) }
+  if @height < 0 { return :negative_height(@height) }
   none
 }
 
@@ -43,8 +54,11 @@ pub fn View.followed(self, matching: Matching) -> View {
     }
   }
 
-  claim if matching.destinations.get(@top) is some(some(new_row)) { result.top == new_row }
-  claim if matching.destinations.get(@top) is not some(some(_)) {
+  claim if @height == 0 and matching.destinations.get(@top) is some(some(new_row)) {
+    result.top == new_row
+  }
+
+  claim if @height == 0 and matching.destinations.get(@top) is not some(some(_)) {
     is_next_top(matching.stayed_rows(), @top, result.top)
       and skips_no_row(matching.stayed_rows(), @top, result.top)
   }
@@ -62,7 +76,8 @@ pub fn View.followed(self, matching: Matching) -> View {
     none
   }
 
-  View { selection, top: row_or_place(@top, matching), focus }
+  top = if @height == 0 { row_or_place(@top, matching) } else { window.new_top(self, matching) }
+  View { selection, top, focus, height: @height }
 }
 
 // Where an old row is now, or its old place if it was removed.

@@ -1,0 +1,55 @@
+// Chooses the top row of a window whose height is known.
+
+import ./matching { Matching, Origin }
+import ./view { View }
+
+// The first rule that applies decides.
+pub fn new_top(view: View, matching: Matching) -> Size {
+  origins = matching.origins
+  if matching.destinations.is_empty() { return 0 }
+
+  last_top = max(origins.size - view.height, 0)
+  if matching.destinations[view.top] is some(row) and origins[row] is :stayed(_) {
+    return min(row, last_top)
+  }
+
+  // Visible rows that were removed count in the total.
+  half = min(view.height, matching.destinations.size - view.top) / 2
+  place = min(matching.old_place(view.top), last_top)
+  if still_shown(view, origins, place) > half { return place }
+
+  top_showing_most(view, origins, last_top, more_than: half) else place
+}
+
+// This subtracts, since the top plus the height could overflow.
+fn was_visible(view: View, old_row: Size?) -> Bool {
+  old_row is some(row) and 0 <= row - view.top < view.height
+}
+
+// How many of the rows that were visible show with this new row on top.
+fn still_shown(view: View, origins: [Origin], top: Size) -> Int {
+  end = top + min(view.height, origins.size - top)
+  origins[top..end].count(origin => was_visible(view, origin.old_row()))
+}
+
+// Of the tops that a visible row would give, the first that shows the most, if that's enough. The
+// window slides down the list, so its height costs nothing.
+fn top_showing_most(view: View, origins: [Origin], last_top: Size, more_than: Int) -> Size? {
+  var best: Size? = none
+  var most = more_than, shown = still_shown(view, origins, 0)
+  for top in 0..last_top {
+    if was_visible(view, origins[top].old_row()) {
+      if shown > most {
+        best = top
+        most = shown
+      }
+
+      shown -= 1
+    }
+
+    if was_visible(view, origins[top + view.height].old_row()) { shown += 1 }
+  }
+
+  // Any row that shows at the last top would give that top, once it's brought into range.
+  if shown > most { last_top } else { best }
+}
