@@ -17,10 +17,14 @@ import ./core/view { BadView, View }
 pub data Changes {
   // Apply these in order: removals, then moves, then insertions, then refreshes.
   steps: List<Step>,
-  // The user's place in the new list. Rows that were removed have left the selection. A top or
-  // focused row that was removed gives way to the row in its old place, which now follows the
+  // The user's place in the new list. Rows that were removed have left the selection. The focus
+  // stays on its row, or if that was removed, passes to its old place: the row that now follows the
   // nearest one above it that stayed in order. That's the first row if there's no such row, and the
   // last if none follows it. An empty list has no focus.
+  //
+  // Without a height, the top row is found as the focus is. With one, the window keeps up with what
+  // it follows, or else keeps a top row that stayed in order, or else most of the visible rows if
+  // it can. README.md has the exact rules. The height and what to follow are as they were given.
   view: View,
 }
 

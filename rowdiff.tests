@@ -1,6 +1,7 @@
 import random
 import ./core/model { all_words, most_in_order, rows_in_both }
 import ./core/steps { insert, move, refresh, remove }
+import ./core/view { Follow }
 
 data Row { id: Int, contents: Int }
 
@@ -166,6 +167,12 @@ fn count_in_window(rows: [Int], top: Int, height: Int) -> Int {
 fn window_top_on(screen: [Widget], old_size: Size, view: View) -> Int {
   last_top = max(screen.size - view.height, 0)
   visible = visible_rows(view, old_size)
+  if view.follow is :start and view.top == 0 { return 0 }
+  if view.follow is :end and (visible.has(old_size - 1) or old_size == 0) { return last_top }
+  if view.follow is :focus and view.focus is some(focus) and visible.find(focus) is some(line) {
+    if focus_on(screen, focus) is some(new_focus) { return (new_focus - line).clamp(0, last_top) }
+  }
+
   if index_on(screen, view.top) is some(top) and screen[top].stayed() {
     return top.clamp(0, last_top)
   }
@@ -660,6 +667,11 @@ fn expect_window(view: View, before: [Row], after: [Row], hashing: Hashing) {
   expect top == 0 or after.size - top >= height
 
   visible = visible_rows(view, before.size)
+  if view.follow is :focus and view.focus is some(focus) and visible.has(focus) {
+    expect after.is_empty() or (new_view.focus is some(row) and 0 <= row - top < height)
+  }
+
+  if view.follow is not :nothing { return }
   left = visible.filter_map(i => index_on(screen, i))
   if any other in 0..after.size { 2 * count_in_window(left, other, height) > visible.size } {
     expect 2 * count_in_window(left, top, height) > visible.size
@@ -679,14 +691,38 @@ test "every window follows the rules, however five rows are picked and ordered" 
   }
 }
 
+test "and whatever it follows, wherever the focus is among four" {
+  for after in all_words("abcdx", 5) {
+    if Set.of(after.bytes).size < after.size { continue }
+    for view in all_windows(4) {
+      expect_window(view, rows_of("abcd"), rows_of(after), :no_hash)
+    }
+  }
+}
+
+fn all_windows(size: Size) -> List<View> {
+  var views = List<View>()
+  for top in 0..size {
+    for height in 1..=size + 1 {
+      for follow in Follow.all {
+        views.push(View { top, height, follow })
+        for focus in 0..size { views.push(View { top, focus, height, follow }) }
+      }
+    }
+  }
+
+  views
+}
+
 fn drawn_window(edit rng: random.Rng, size: Size) -> View {
   height = [1 + rng.below(8), 1 + rng.below(30), 1 + rng.below(120), Int.max_value()][rng.below(4)]
-  if size == 0 { return View { height } }
+  follow = Follow.all[rng.below(4)]
+  if size == 0 { return View { height, follow } }
 
   top = rng.below(size)
   near_top = min(top + rng.below(8), size - 1)
   focus = [none, some(near_top), some(rng.below(size))][rng.below(3)]
-  View { selection: List.filled_by(rng.below(4), _ => rng.below(size)), top, focus, height }
+  View { selection: List.filled_by(rng.below(4), _ => rng.below(size)), top, focus, height, follow }
 }
 
 test "and so do windows on longer lists, from all duplicates to all unique" (seed: u64) {
@@ -696,4 +732,80 @@ test "and so do windows on longer lists, from all duplicates to all unique" (see
     view = drawn_window(edit rng, before.size)
     expect_window(view, before, after, Hashing.all[rng.below(3)])
   }
+}
+
+test "following the focus keeps it on its line, if it was visible" {
+  for (focus, new_focus, top) in [(5, 0, 0), (7, 7, 5), (1, 2, 6)] {
+    view = View { top: 5, focus, height: 3, follow: :focus }
+    expect view_after("abcdefghij", "fabcdeghij", view) == View { ..view, top, focus: new_focus }
+  }
+}
+
+fn top_following(follow: Follow, before: Str, top: Int) -> Int {
+  view_after(before, "xabcdeyz", View { top, height: 3, follow }).top
+}
+
+test top_following {
+  :start, "abcde", 0 => 0
+  :end, "abcde", 2   => 5
+  :end, "", 0        => 5
+  // The user has scrolled away, or has no focus.
+  :start, "abcde", 1 => 2
+  :end, "abcde", 1   => 2
+  :focus, "abcde", 0 => 1
+}
+
+test "a view is refused for the first thing that's wrong with it" {
+  (rows, hashing) = (rows_of("abc"), each(Hashing.all))
+  refusals: List<(View, BadView)> = [
+    (View { selection: [3], top: 3, focus: 3 }, :selection_outside(3)),
+    (View { top: 3, focus: 3 }, :top_outside(3)),
+    (View { focus: 3, height: -1 }, :focus_outside(3)),
+    (View { focus: 2, height: -1 }, :negative_height(-1)),
+    (View { height: -1, follow: :end }, :negative_height(-1)),
+    (View { follow: :start }, :follow_without_height),
+    (View { follow: :end }, :follow_without_height),
+    (View { follow: :focus }, :follow_without_height),
+  ]
+
+  for (view, reason) in refusals {
+    var refusal: BadView? = none
+    _ = changes_between(rows, rows, view, hashing) catch problem { refusal = problem }
+    expect refusal == reason
+  }
+}
+
+// What each of the four callbacks is asked, in order.
+fn questions_for(view: View, before: [Row], after: [Row]) -> List<Text> {
+  var old_hashes = "", new_hashes = "", identities = "", contents = ""
+  _ = compare_hashed(
+    before.size,
+    after.size,
+    view,
+    i => {
+      old_hashes.add("{i} ")
+      hash_of(before[i], :perfect)
+    },
+    j => {
+      new_hashes.add("{j} ")
+      hash_of(after[j], :perfect)
+    },
+    (i, j) => {
+      identities.add("{i},{j} ")
+      before[i].id == after[j].id
+    },
+    (i, j) => {
+      contents.add("{i},{j} ")
+      has_same_contents(before[i], after[j])
+    },
+  )
+
+  [old_hashes, new_hashes, identities, contents]
+}
+
+test "a window asks the callbacks nothing more" (seed: u64) {
+  var rng = random.new(seed)
+  (before, after) = drawn_lists(edit rng)
+  view = drawn_window(edit rng, before.size)
+  expect questions_for(view, before, after) == questions_for(View {}, before, after)
 }

@@ -10,9 +10,21 @@ pub data View {
   top: Int = 0,               // The index of the top visible row, or 0 in an empty list.
   focus: Int? = none,         // The index of the row with the keyboard cursor, if there is one.
   height: Int = 0,            // How many rows the window has room for, or 0 if that isn't known.
+  follow: Follow = :nothing,  // Following anything needs a height.
 }
 
-// Why a view is refused. It's the first of these that applies, with the number that was given.
+// What the window keeps up with, unless the user has scrolled away from it.
+pub type Follow =
+  // This is 0 in C, so it's what a view that leaves it out follows.
+  | nothing
+  // For an inbox. If the old top was 0, so is the new one.
+  | start
+  // For a log. If the last row was visible, or there were no rows, the new last row is visible.
+  | end
+  // For sorting. A focus that was visible stays on its line, as far as the list's ends allow.
+  | focus
+
+// Why a view is refused. It's the first of these that applies, with any number at fault.
 pub type BadView =
   // A selected row isn't in the old list.
   | selection_outside(Int)
@@ -21,6 +33,8 @@ pub type BadView =
   // The focused row isn't in the old list.
   | focus_outside(Int)
   | negative_height(Int)
+  // There's something to follow, and the height is 0.
+  | follow_without_height
 
 BadView is Shown {
   fn text(self) -> Text {
@@ -29,6 +43,7 @@ BadView is Shown {
       :top_outside(row) => "the top row {row} isn't in the old list"
       :focus_outside(row) => "the focused row {row} isn't in the old list"
       :negative_height(height) => "the height {height} is negative"
+      :follow_without_height => "a view needs a height to follow anything"
     }
   }
 }
@@ -42,6 +57,7 @@ pub fn View.problem(self, size: Size) -> BadView? {
   if @top != 0 and not 0 <= @top < size { return :top_outside(@top) }
   if @focus is some(row) and not 0 <= row < size { return :focus_outside(row) }
   if @height < 0 { return :negative_height(@height) }
+  if @follow is not :nothing and @height == 0 { return :follow_without_height }
   none
 }
 
@@ -76,8 +92,13 @@ pub fn View.followed(self, matching: Matching) -> View {
     none
   }
 
-  top = if @height == 0 { row_or_place(@top, matching) } else { window.new_top(self, matching) }
-  View { selection, top, focus, height: @height }
+  top = if @height == 0 {
+    row_or_place(@top, matching)
+  } else {
+    window.new_top(self, focus, matching)
+  }
+
+  View { selection, top, focus, height: @height, follow: @follow }
 }
 
 // Where an old row is now, or its old place if it was removed.

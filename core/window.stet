@@ -4,11 +4,14 @@ import ./matching { Matching, Origin }
 import ./view { View }
 
 // The first rule that applies decides.
-pub fn new_top(view: View, matching: Matching) -> Size {
+pub fn new_top(view: View, new_focus: Int?, matching: Matching) -> Size {
   origins = matching.origins
-  if matching.destinations.is_empty() { return 0 }
-
   last_top = max(origins.size - view.height, 0)
+  if following_top(view, matching.destinations.size, new_focus, last_top) is some(top) {
+    return top
+  }
+
+  if matching.destinations.is_empty() { return 0 }
   if matching.destinations[view.top] is some(row) and origins[row] is :stayed(_) {
     return min(row, last_top)
   }
@@ -19,6 +22,19 @@ pub fn new_top(view: View, matching: Matching) -> Size {
   if still_shown(view, origins, place) > half { return place }
 
   top_showing_most(view, origins, last_top, more_than: half) else place
+}
+
+// The top that keeps up with what the view follows, if that was in sight.
+fn following_top(view: View, old_size: Size, new_focus: Int?, last_top: Size) -> Size? {
+  match view.follow {
+    :nothing => none
+    :start => if view.top == 0 { 0 } else { none }
+    :end => if old_size - view.top <= view.height { last_top } else { none }
+    :focus => {
+      line = (try view.focus) - view.top
+      if 0 <= line < view.height { ((try new_focus) - line).clamp(0, last_top) } else { none }
+    }
+  }
 }
 
 // This subtracts, since the top plus the height could overflow.
