@@ -22,11 +22,11 @@ dist/tests
 compile_checked hosts/c/inbox.c
 dist/inbox > dist/inbox.txt
 diff - dist/inbox.txt <<'END'
-    [ ] Lunch?
-    [ ] You have won
-    [ ] You have won again
-top [ ] Invoice
-    [x] Photos
+|   [ ] Lunch?
+| > [ ] You have won
+|   [ ] You have won again
+|   [ ] Invoice
+|   [x] Photos
     [x] Trip plans
 
 remove 2 at 1
@@ -34,11 +34,11 @@ move 1 from 3 to 0
 insert 2 at 1
 refresh 1 at 0
 
-    [x] Trip plans (1 reply)
-    [ ] Build passed
-    [ ] Welcome, Ann
-    [ ] Lunch?
-top [ ] Invoice
+|   [x] Trip plans (1 reply)
+|   [ ] Build passed
+|   [ ] Welcome, Ann
+|   [ ] Lunch?
+| > [ ] Invoice
     [x] Photos
 END
 

@@ -65,12 +65,15 @@ static void apply(Inbox *screen, rowdiff_Step step, const Inbox *after) {
   }
 }
 
+// A bar marks the rows that are in the window, and an arrow the one with the focus.
 static void draw(const Inbox *screen, const rowdiff_View *view) {
   for (int64_t row = 0; row < screen->size; row++) {
     bool is_selected = false;
     for (size_t i = 0; i < view->selection.size; i++) is_selected |= view->selection.data[i] == row;
-    printf("%3s [%c] %s\n", row == view->top ? "top" : "", is_selected ? 'x' : ' ',
-           screen->messages[row].subject);
+    bool is_visible = row >= view->top && row - view->top < view->height;
+    bool has_focus = view->focus.is_some && view->focus.value == row;
+    printf("%c %c [%c] %s\n", is_visible ? '|' : ' ', has_focus ? '>' : ' ',
+           is_selected ? 'x' : ' ', screen->messages[row].subject);
   }
 }
 
@@ -86,14 +89,20 @@ int main(void) {
 
   Inbox screen = update.before;
   int64_t selected[] = {4, 5};
-  rowdiff_View view = {.selection = {.data = selected, .size = 2}, .top = 3};
+  rowdiff_View view = {
+      .selection = {.data = selected, .size = 2},
+      .top = 0,
+      .focus = {.is_some = true, .value = 1},
+      .height = 5,
+      .follow = rowdiff_Follow_start,  // New mail shows, unless the user has scrolled down.
+  };
   draw(&screen, &view);
 
   rowdiff_ChangesOrBadView result = rowdiff_compare_hashed(
       update.before.size, update.after.size, &view, hash_of, &update.before, hash_of, &update.after,
       same_message, &update, same_subject, &update);
   if (result.kind != rowdiff_ChangesOrBadView_ok) {
-    fputs("The selection or the top row isn't in the list.\n", stderr);
+    fputs("The view was refused.\n", stderr);
     return 1;
   }
 

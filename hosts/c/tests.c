@@ -133,6 +133,7 @@ static void test_the_view_is_followed_or_refused(void) {
   rowdiff_View moved = result.ok.view;
   CHECK(moved.top == 3 && moved.selection.size == 2);
   CHECK(moved.selection.data[0] == 0 && moved.selection.data[1] == 2);
+  CHECK(!moved.focus.is_some && moved.height == 0 && moved.follow == rowdiff_Follow_nothing);
   rowdiff_drop_Changes(&result.ok);
 
   selected[1] = -1;
@@ -140,6 +141,72 @@ static void test_the_view_is_followed_or_refused(void) {
   CHECK(result.kind == rowdiff_ChangesOrBadView_failed);
   CHECK(result.failed.kind == rowdiff_BadView_selection_outside);
   CHECK(result.failed.selection_outside == -1);
+}
+
+static void test_a_window_is_kept_or_refused(void) {
+  Lists lists = {
+      .old = {.rows = {{1, 0}, {2, 0}, {3, 0}}, .size = 3},
+      .new = {.rows = {{9, 0}, {1, 0}, {3, 0}, {4, 0}, {5, 0}}, .size = 5},
+  };
+  rowdiff_View view = {
+      .top = 1, .focus = {.is_some = true, .value = 3}, .height = INT64_MIN,
+      .follow = rowdiff_Follow_end,
+  };
+
+  rowdiff_ChangesOrBadView result = compare(&lists, &view);
+  CHECK(result.kind == rowdiff_ChangesOrBadView_failed);
+  CHECK(result.failed.kind == rowdiff_BadView_focus_outside && result.failed.focus_outside == 3);
+
+  view.focus.value = 1;
+  result = compare(&lists, &view);
+  CHECK(result.kind == rowdiff_ChangesOrBadView_failed);
+  CHECK(result.failed.kind == rowdiff_BadView_negative_height);
+  CHECK(result.failed.negative_height == INT64_MIN);
+
+  view.height = 0;
+  result = compare(&lists, &view);
+  CHECK(result.kind == rowdiff_ChangesOrBadView_failed);
+  CHECK(result.failed.kind == rowdiff_BadView_follow_without_height);
+
+  view.height = 2;
+  result = compare(&lists, &view);
+  CHECK(result.kind == rowdiff_ChangesOrBadView_ok);
+  rowdiff_View moved = result.ok.view;
+  CHECK(moved.top == 3 && moved.focus.is_some && moved.focus.value == 2);
+  CHECK(moved.height == 2 && moved.follow == rowdiff_Follow_end);
+  rowdiff_drop_Changes(&result.ok);
+}
+
+// Of a million rows, the last 300,000 move to the front. A row's id is its old index.
+static uint64_t old_id(void *context, int64_t row) {
+  (void)context;
+  return row;
+}
+
+static uint64_t new_id(void *context, int64_t row) {
+  (void)context;
+  return (row + 700000) % 1000000;
+}
+
+static bool same_id(void *context, int64_t old_row, int64_t new_row) {
+  return old_id(context, old_row) == new_id(context, new_row);
+}
+
+static int64_t top_among_a_million(int64_t top, int64_t height) {
+  rowdiff_View view = {.top = top, .height = height};
+  rowdiff_ChangesOrBadView result = rowdiff_compare_hashed(
+      1000000, 1000000, &view, old_id, NULL, new_id, NULL, same_id, NULL, same_id, NULL);
+  CHECK(result.kind == rowdiff_ChangesOrBadView_ok);
+  int64_t new_top = result.ok.view.top;
+  rowdiff_drop_Changes(&result.ok);
+  return new_top;
+}
+
+static void test_a_window_of_any_height_finds_its_rows_among_a_million(void) {
+  CHECK(top_among_a_million(750000, 50) == 50000);
+  CHECK(top_among_a_million(750000, 500000) == 50000);
+  CHECK(top_among_a_million(750000, 900000) == 100000);  // Its old place still shows most of them.
+  CHECK(top_among_a_million(750000, INT64_MAX) == 0);
 }
 
 static rowdiff_TryStatus try_compare(rowdiff_Heap *heap, Lists *lists) {
@@ -201,6 +268,8 @@ int main(void) {
   srand(1);
   test_random_lists();
   test_the_view_is_followed_or_refused();
+  test_a_window_is_kept_or_refused();
+  test_a_window_of_any_height_finds_its_rows_among_a_million();
   test_a_call_that_stops_can_be_survived();
   test_a_callback_that_contradicts_itself_is_named();
   test_a_fickle_callback_is_only_asked_about_real_rows();
