@@ -6,13 +6,14 @@ import ./core/matching { Matching }
 import ./core/promises {
   are_ordered_and_grouped, hashes_agree, is_view_of, keeps_place, leaves_most_in_place,
   moves_fewest, only_loses_or_gains_rows, only_removes_or_inserts, reinserts_nothing,
-  removes_by_old_index, replaces_top, shows_new_list,
+  removes_by_old_index, replaces_top, shows_new_list, stayed_rows,
 }
 import ./core/screen { moved_rows, replayed }
 import ./core/search
 import ./core/steps { Step, steps_for }
 import ./core/twins
 import ./core/view { BadView, View }
+import ./core/window_promises { fills_window, keeps_focus, keeps_focus_in_sight, kept_rows }
 
 pub data Changes {
   // Apply these in order: removals, then moves, then insertions, then refreshes.
@@ -52,6 +53,23 @@ export fn compare(
       and keeps_place(screen, view, result.view)
       and replaces_top(screen, moved_rows(old_size, result.steps), view, result.view)
   }
+
+  claim if succeeds {
+    replayed(old_size, result.steps) is some(screen)
+      and keeps_focus(
+        kept_rows(screen),
+        stayed_rows(screen, moved_rows(old_size, result.steps)),
+        view,
+        result.view,
+      )
+  }
+
+  claim if succeeds {
+    result.view.height == view.height and result.view.follow == view.follow
+  }
+
+  claim if succeeds { fills_window(result.view, new_size) }
+  claim if succeeds { keeps_focus_in_sight(view, result.view, new_size) }
 
   claim if succeeds { are_ordered_and_grouped(result.steps) }
   claim if succeeds { removes_by_old_index(old_size, result.steps) }
@@ -102,6 +120,23 @@ export fn compare_hashed(
       and keeps_place(screen, view, result.view)
       and replaces_top(screen, moved_rows(old_size, result.steps), view, result.view)
   }
+
+  claim if succeeds {
+    replayed(old_size, result.steps) is some(screen)
+      and keeps_focus(
+        kept_rows(screen),
+        stayed_rows(screen, moved_rows(old_size, result.steps)),
+        view,
+        result.view,
+      )
+  }
+
+  claim if succeeds {
+    result.view.height == view.height and result.view.follow == view.follow
+  }
+
+  claim if succeeds { fills_window(result.view, new_size) }
+  claim if succeeds { keeps_focus_in_sight(view, result.view, new_size) }
 
   claim if succeeds { are_ordered_and_grouped(result.steps) }
   claim if succeeds { removes_by_old_index(old_size, result.steps) }

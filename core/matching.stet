@@ -1,6 +1,7 @@
 // Decides which old row each new row is.
 
 import ./ask { SameRow }
+import ./promises { is_next_top, skips_no_row }
 import ./region { Point }
 import ./search { Run, are_in_order, rows_in }
 
@@ -37,6 +38,10 @@ pub type Matching {
 // The new row that's where an old row used to be, which is just past the rows above it that stayed.
 // A row that moved could take the view anywhere, so it doesn't count.
 pub fn Matching.old_place(self, old_row: Size) -> Size {
+  claim is_next_top(@stayed_rows(), old_row, result)
+  claim skips_no_row(@stayed_rows(), old_row, result)
+  claim result < max(@origins.size, 1)
+
   for above in reverse 0..old_row {
     if @destinations[above] is some(new_row) and @origins[new_row] is :stayed(_) {
       return min(new_row + 1, @origins.size - 1)
@@ -44,6 +49,11 @@ pub fn Matching.old_place(self, old_row: Size) -> Size {
   }
 
   0
+}
+
+// For each new row, its old index, or -1 if it was inserted.
+pub spec fn Matching.kept_rows(self) -> List<Int> {
+  @origins.map(origin => if origin is :stayed(row) | :moved(row) { Int(row) } else { -1 })
 }
 
 // For each new row, its old index if it stayed, and otherwise -1.

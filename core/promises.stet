@@ -157,7 +157,11 @@ pub spec fn hashes_agree(
 }
 
 pub spec fn is_view_of(view: View, size: Size) -> Bool {
-  (every row in view.selection { 0 <= row < size }) and 0 <= view.top < max(size, 1)
+  (every row in view.selection { 0 <= row < size })
+    and 0 <= view.top < max(size, 1)
+    and (if view.focus is some(focus) { 0 <= focus < size } else { true })
+    and view.height >= 0
+    and (view.follow is :nothing or view.height > 0)
 }
 
 // A row on the screen is selected exactly if it was before. Without a height, the top row is on top
@@ -190,7 +194,7 @@ pub spec fn stayed_rows(cells: [Cell], moved: [Cell]) -> List<Int> {
 }
 
 // The new top follows the nearest row above the old top that stayed. It's the first row if there's
-// no such row, and the last if none follows it.
+// no such row, and the last if none follows it. Any other row's old place is found the same way.
 pub spec fn is_next_top(stayed: [Int], old_top: Int, top: Int) -> Bool {
   (top == 0 or any old_row in stayed { 0 <= old_row < old_top }) and every j, old_row in stayed {
     if 0 <= old_row < old_top and not (any other in stayed { old_row < other < old_top }) {

@@ -8,6 +8,7 @@ import ./promises {
 }
 import ./screen { Cell, applied, moved_rows, new_rows, old_rows, picked_up, replayed }
 import ./totals { Totals }
+import ./window_promises { kept_rows }
 
 part lemmas/moved, lemmas/order, lemmas/steps
 
@@ -53,6 +54,8 @@ pub fn steps_for(matching: Matching, same_contents: fn(Size, Size) -> Bool) -> L
   claim replayed(matching.destinations.size, result) is some(cells)
     and cells.size == matching.origins.size
     and every j, origin in matching.origins { cells[j] == final_cell(origin, j, same_contents) }
+  claim replayed(matching.destinations.size, result) is some(cells)
+    and kept_rows(cells) == matching.kept_rows()
   claim moved_rows(matching.destinations.size, result)
     == movers(matching.origins, matching.origins.size)
   claim replayed(matching.destinations.size, result) is some(cells)
