@@ -13,7 +13,9 @@ import ./core/search
 import ./core/steps { Step, steps_for }
 import ./core/twins
 import ./core/view { BadView, View }
-import ./core/window_promises { fills_window, keeps_focus, keeps_focus_in_sight, kept_rows }
+import ./core/window_promises {
+  fills_window, is_window_top, keeps_focus, keeps_focus_in_sight, kept_rows,
+}
 
 pub data Changes {
   // Apply these in order: removals, then moves, then insertions, then refreshes.
@@ -61,6 +63,18 @@ export fn compare(
         stayed_rows(screen, moved_rows(old_size, result.steps)),
         view,
         result.view,
+      )
+  }
+
+  claim if succeeds and view.height > 0 {
+    replayed(old_size, result.steps) is some(screen)
+      and is_window_top(
+        kept_rows(screen),
+        stayed_rows(screen, moved_rows(old_size, result.steps)),
+        old_size,
+        view,
+        result.view.focus,
+        result.view.top,
       )
   }
 
@@ -128,6 +142,18 @@ export fn compare_hashed(
         stayed_rows(screen, moved_rows(old_size, result.steps)),
         view,
         result.view,
+      )
+  }
+
+  claim if succeeds and view.height > 0 {
+    replayed(old_size, result.steps) is some(screen)
+      and is_window_top(
+        kept_rows(screen),
+        stayed_rows(screen, moved_rows(old_size, result.steps)),
+        old_size,
+        view,
+        result.view.focus,
+        result.view.top,
       )
   }
 

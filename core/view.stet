@@ -3,7 +3,7 @@
 import ./matching { Matching }
 import ./promises { is_next_top, skips_no_row }
 import ./window
-import ./window_promises { fills_window, keeps_focus, keeps_focus_in_sight }
+import ./window_promises { fills_window, is_window_top, keeps_focus, keeps_focus_in_sight }
 
 // The user's place in a list.
 pub data View {
@@ -83,6 +83,17 @@ pub fn View.followed(self, matching: Matching) -> View {
   claim 0 <= result.top < max(matching.origins.size, 1)
   claim result.height == @height and result.follow == @follow
   claim keeps_focus(matching.kept_rows(), matching.stayed_rows(), self, result)
+  claim if @height > 0 {
+    is_window_top(
+      matching.kept_rows(),
+      matching.stayed_rows(),
+      matching.destinations.size,
+      self,
+      result.focus,
+      result.top,
+    )
+  }
+
   claim fills_window(result, matching.origins.size)
   claim keeps_focus_in_sight(self, result, matching.origins.size)
 

@@ -1,10 +1,23 @@
 // Chooses the top row of a window whose height is known.
 
-import ./matching { Matching, Origin }
+import ./matching { Matching }
 import ./view { View }
+import ./window_promises {
+  chooses_top, in_range, is_best_top, is_visible, is_window_top, shown_from,
+}
 
 // The first rule that applies decides.
 pub fn new_top(view: View, new_focus: Int?, matching: Matching) -> Size {
+  proved require view.height > 0, view.problem(matching.destinations.size) is none
+  claim is_window_top(
+    matching.kept_rows(),
+    matching.stayed_rows(),
+    matching.destinations.size,
+    view,
+    new_focus,
+    result,
+  )
+
   origins = matching.origins
   last_top = max(origins.size - view.height, 0)
   if following_top(view, matching.destinations.size, new_focus, last_top) is some(top) {
@@ -19,9 +32,9 @@ pub fn new_top(view: View, new_focus: Int?, matching: Matching) -> Size {
   // Visible rows that were removed count in the total.
   half = min(view.height, matching.destinations.size - view.top) / 2
   place = min(matching.old_place(view.top), last_top)
-  if still_shown(view, origins, place) > half { return place }
+  if still_shown(view, matching, place) > half { return place }
 
-  top_showing_most(view, origins, last_top, more_than: half) else place
+  top_showing_most(view, matching, last_top, more_than: half) else place
 }
 
 // The top that keeps up with what the view follows, if that was in sight.
@@ -43,17 +56,50 @@ fn was_visible(view: View, old_row: Size?) -> Bool {
 }
 
 // How many of the rows that were visible show with this new row on top.
-fn still_shown(view: View, origins: [Origin], top: Size) -> Int {
+fn still_shown(view: View, matching: Matching, top: Size) -> Int {
+  proved require view.top >= 0
+  claim result == shown_from(matching.kept_rows(), view, top)
+
+  origins = matching.origins
   end = top + min(view.height, origins.size - top)
   origins[top..end].count(origin => was_visible(view, origin.old_row()))
 }
 
 // Of the tops that a visible row would give, the first that shows the most, if that's enough. The
 // window slides down the list, so its height costs nothing.
-fn top_showing_most(view: View, origins: [Origin], last_top: Size, more_than: Int) -> Size? {
+fn top_showing_most(view: View, matching: Matching, last_top: Size, more_than: Int) -> Size? {
+  spec kept = matching.kept_rows()
+
+  proved require view.top >= 0, view.height > 0, more_than >= 0
+  proved require last_top == max(kept.size - view.height, 0)
+  claim if result is some(top) {
+    is_best_top(kept, view, top) and shown_from(kept, view, top) > more_than
+  } else {
+    every j, row in kept {
+      if is_visible(view, row) {
+        shown_from(kept, view, in_range(j, kept.size, view.height)) <= more_than
+      }
+    }
+  }
+
+  origins = matching.origins
   var best: Size? = none
-  var most = more_than, shown = still_shown(view, origins, 0)
+  var most = more_than, shown = still_shown(view, matching, 0)
   for top in 0..last_top {
+    invariant shown == shown_from(kept, view, top)
+    invariant if best is some(j) {
+      j < top
+        and is_visible(view, kept[j])
+        and most == shown_from(kept, view, j)
+        and most > more_than
+    } else {
+      most == more_than
+    }
+
+    invariant every j in 0..top {
+      if is_visible(view, kept[j]) { shown_from(kept, view, j) + Int(j < (best else 0)) <= most }
+    }
+
     if was_visible(view, origins[top].old_row()) {
       if shown > most {
         best = top

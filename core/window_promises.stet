@@ -38,3 +38,71 @@ pub spec fn keeps_focus_in_sight(before: View, after: View, new_size: Int) -> Bo
     true
   }
 }
+
+// How many of the rows that were visible show with this new row on top.
+pub spec fn shown_from(kept: [Int], before: View, top: Int) -> Int {
+  end = min(top + before.height, kept.size)
+  if 0 <= top <= end { kept[top..end].count(row => is_visible(before, row)) } else { 0 }
+}
+
+// That's more than half of them, counting those that were removed.
+pub spec fn shows_most(kept: [Int], old_size: Int, before: View, top: Int) -> Bool {
+  2 * shown_from(kept, before, top) > min(before.top + before.height, old_size) - before.top
+}
+
+// The nearest top from 0 to the last top.
+pub spec fn in_range(top: Int, size: Int, height: Int) -> Int { max(min(top, size - height), 0) }
+
+// A row that was visible gives this top. No other shows more, and none before it shows as many.
+pub spec fn is_best_top(kept: [Int], before: View, top: Int) -> Bool {
+  (any j, row in kept {
+    is_visible(before, row) and in_range(j, kept.size, before.height) == top
+  })
+    and every j, row in kept {
+      other = in_range(j, kept.size, before.height)
+      if is_visible(before, row) {
+        shown_from(kept, before, other) + Int(other < top) <= shown_from(kept, before, top)
+      }
+    }
+}
+
+// The new top is the one that README.md's five rules give.
+pub spec fn is_window_top(
+  kept: [Int],
+  stayed: [Int],
+  old_size: Int,
+  before: View,
+  new_focus: Int?,
+  top: Int,
+) -> Bool {
+  (size, height) = (kept.size, before.height)
+  if before.follow is :start and before.top == 0 { return top == 0 }
+  if before.follow is :end and (old_size == 0 or is_visible(before, old_size - 1)) {
+    return top == max(size - height, 0)
+  }
+
+  if before.follow is :focus
+      and before.focus is some(row)
+      and is_visible(before, row)
+      and new_focus is some(focus) {
+    return top == in_range(focus - (row - before.top), size, height)
+  }
+
+  if stayed.find(before.top) is some(j) { return top == in_range(j, size, height) }
+
+  any place in 0..=size {
+    is_next_top(stayed, before.top, place)
+      and chooses_top(kept, old_size, before, in_range(place, size, height), top)
+  }
+}
+
+// Rules 3 to 5: it's the old place, unless that doesn't show most of the rows and one of them
+// would.
+pub spec fn chooses_top(kept: [Int], old_size: Int, before: View, place: Int, top: Int) -> Bool {
+  has_better = not shows_most(kept, old_size, before, place) and any j, row in kept {
+    is_visible(before, row)
+      and shows_most(kept, old_size, before, in_range(j, kept.size, before.height))
+  }
+
+  if has_better { is_best_top(kept, before, top) } else { top == place }
+}
