@@ -14,7 +14,7 @@ import ./core/steps { Step, steps_for }
 import ./core/twins
 import ./core/view { BadView, View }
 import ./core/window_promises {
-  fills_window, is_window_top, keeps_focus, keeps_focus_in_sight, kept_rows,
+  fills_window, is_window_top, keeps_focus, keeps_focus_in_sight, keeps_most_in_sight, kept_rows,
 }
 
 pub data Changes {
@@ -76,6 +76,11 @@ export fn compare(
         result.view.focus,
         result.view.top,
       )
+  }
+
+  claim if succeeds and view.height > 0 and view.follow is :nothing {
+    replayed(old_size, result.steps) is some(screen)
+      and keeps_most_in_sight(kept_rows(screen), old_size, view, result.view.top)
   }
 
   claim if succeeds {
@@ -155,6 +160,11 @@ export fn compare_hashed(
         result.view.focus,
         result.view.top,
       )
+  }
+
+  claim if succeeds and view.height > 0 and view.follow is :nothing {
+    replayed(old_size, result.steps) is some(screen)
+      and keeps_most_in_sight(kept_rows(screen), old_size, view, result.view.top)
   }
 
   claim if succeeds {

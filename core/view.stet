@@ -3,7 +3,9 @@
 import ./matching { Matching }
 import ./promises { is_next_top, skips_no_row }
 import ./window
-import ./window_promises { fills_window, is_window_top, keeps_focus, keeps_focus_in_sight }
+import ./window_promises {
+  fills_window, is_window_top, keeps_focus, keeps_focus_in_sight, keeps_most_in_sight,
+}
 
 // The user's place in a list.
 pub data View {
@@ -92,6 +94,10 @@ pub fn View.followed(self, matching: Matching) -> View {
       result.focus,
       result.top,
     )
+  }
+
+  claim if @height > 0 and @follow is :nothing {
+    keeps_most_in_sight(matching.kept_rows(), matching.destinations.size, self, result.top)
   }
 
   claim fills_window(result, matching.origins.size)

@@ -3,8 +3,10 @@
 import ./matching { Matching }
 import ./view { View }
 import ./window_promises {
-  chooses_top, in_range, is_best_top, is_visible, is_window_top, shown_from,
+  in_range, is_best_top, is_visible, is_window_top, keeps_most_in_sight, shown_from, shows_most,
 }
+
+part lemmas/window
 
 // The first rule that applies decides.
 pub fn new_top(view: View, new_focus: Int?, matching: Matching) -> Size {
@@ -17,6 +19,11 @@ pub fn new_top(view: View, new_focus: Int?, matching: Matching) -> Size {
     new_focus,
     result,
   )
+  claim if view.follow is :nothing {
+    keeps_most_in_sight(matching.kept_rows(), matching.destinations.size, view, result)
+  } by {
+    finds_most(matching.kept_rows(), matching.destinations.size, view)
+  }
 
   origins = matching.origins
   last_top = max(origins.size - view.height, 0)
@@ -112,6 +119,6 @@ fn top_showing_most(view: View, matching: Matching, last_top: Size, more_than: I
     if was_visible(view, origins[top + view.height].old_row()) { shown += 1 }
   }
 
-  // Any row that shows at the last top would give that top, once it's brought into range.
+  // Any visible row from here on gives the last top, once it's brought into range.
   if shown > most { last_top } else { best }
 }

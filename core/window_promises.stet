@@ -106,3 +106,11 @@ pub spec fn chooses_top(kept: [Int], old_size: Int, before: View, place: Int, to
 
   if has_better { is_best_top(kept, before, top) } else { top == place }
 }
+
+// Whatever the rules are, if any window would show most of the rows that were visible, the new one
+// shows most of them, or else the old top row.
+pub spec fn keeps_most_in_sight(kept: [Int], old_size: Int, before: View, top: Int) -> Bool {
+  (every other in 0..kept.size { not shows_most(kept, old_size, before, other) })
+    or shows_most(kept, old_size, before, top)
+    or any j, row in kept { row == before.top and top <= j < top + before.height }
+}
