@@ -42,7 +42,7 @@ refresh 1 at 0
     [x] Photos
 END
 
-# Callers copy README.md's examples, so those are run too. The second is just another `main`.
+# Callers copy README.md's examples, so those are run too. The later ones are just another `main`.
 readme_example() {
   awk -v wanted="$1" '/^```/ { shown = /^```c$/ && ++seen == wanted; next } shown' README.md
 }
@@ -54,6 +54,11 @@ for example in readme_plain readme_try; do
   "dist/$example" > "dist/$example.txt"
   echo "4 steps, top row 3" | diff - "dist/$example.txt"
 done
+
+{ readme_example 1 | sed '/^int main/,$d'; readme_example 3; } > dist/readme_window.c
+compile_checked dist/readme_window.c
+dist/readme_window > dist/readme_window.txt
+echo "top row 5, focus 7" | diff - dist/readme_window.txt
 
 compile hosts/c/bench.c -O2
 dist/bench 1000000

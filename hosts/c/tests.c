@@ -219,6 +219,12 @@ static void test_a_call_that_stops_can_be_survived(void) {
   CHECK(try_compare(&heap, &(Lists){.old.size = -1}) == rowdiff_PANICKED);
   rowdiff_free_heap(&heap);
 
+  rowdiff_Heap another = {0};
+  rowdiff_View view = {.height = 1, .follow = rowdiff_Follow_focus + 1};
+  Lists empty = {0};
+  CHECK(rowdiff_TRY(&another, compare(&empty, &view)) == rowdiff_PANICKED);
+  rowdiff_free_heap(&another);
+
   rowdiff_Heap small = {.limit = 100};
   CHECK(try_compare(&small, &(Lists){.old.size = MAX_ROWS}) == rowdiff_OUT_OF_MEMORY);
 }
