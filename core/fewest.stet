@@ -207,6 +207,6 @@ pub proof fn needless_moves_are_ruled_out() {
   swap = Step.move(Move { from: 0, to: 1, count: 1 })
   claim not moves_fewest(2, 2, [swap, swap], (i, j) => i == j)
 
-  prove replayed(2, [swap]) == [Cell.kept(1), Cell.kept(0)]
+  prove replayed(2, [swap]) == [Cell.kept(1), Cell.kept(0)]      // The second swap undoes this one.
   prove could_replace([], [swap, swap], 2, 2, (i, j) => i == j)  // Taking no steps would do.
 }
