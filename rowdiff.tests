@@ -1,7 +1,7 @@
 import random
 import ./core/model { all_words, most_in_order, rows_in_both }
 import ./core/steps { insert, move, refresh, remove }
-import ./core/view { Follow }
+import ./core/view { Focus, Follow }
 
 data Row { id: Int, contents: Int }
 
@@ -147,10 +147,10 @@ fn top_on(screen: [Widget], old_top: Int) -> Int {
   index_on(screen, old_top) else old_place_on(screen, old_top)
 }
 
-fn focus_on(screen: [Widget], old_focus: Int?) -> Int? {
-  row = try old_focus
-  if screen.is_empty() { return none }
-  index_on(screen, row) else old_place_on(screen, row)
+fn focus_on(screen: [Widget], old_focus: Focus) -> Focus {
+  :row(row) = old_focus else return :nowhere
+  if screen.is_empty() { return :nowhere }
+  :row(index_on(screen, row) else old_place_on(screen, row))
 }
 
 // The old rows that were in the window.
@@ -169,8 +169,10 @@ fn window_top_on(screen: [Widget], old_size: Size, view: View) -> Int {
   visible = visible_rows(view, old_size)
   if view.follow is :start and view.top == 0 { return 0 }
   if view.follow is :end and (visible.has(old_size - 1) or old_size == 0) { return last_top }
-  if view.follow is :focus and view.focus is some(focus) and visible.find(focus) is some(line) {
-    if focus_on(screen, focus) is some(new_focus) { return (new_focus - line).clamp(0, last_top) }
+  if view.follow is :focus and view.focus is :row(focus) and visible.find(focus) is some(line) {
+    if focus_on(screen, view.focus) is :row(new_focus) {
+      return (new_focus - line).clamp(0, last_top)
+    }
   }
 
   if index_on(screen, view.top) is some(top) and screen[top].stayed() {
@@ -287,7 +289,7 @@ test "any top or focus is followed or replaced, however five rows are picked and
   for after in all_words("abcdex", 5) {
     if Set.of(after.bytes).size < after.size { continue }
     for top in 0..5 {
-      expect_place(View { top, focus: 4 - top }, rows_of("abcde"), rows_of(after), :no_hash)
+      expect_place(View { top, focus: :row(4 - top) }, rows_of("abcde"), rows_of(after), :no_hash)
     }
   }
 }
@@ -300,7 +302,12 @@ test "each removed top is replaced, and any focus and selection are followed" (s
   for top in 0..before.size {
     if index_on(screen, top) is not none { continue }
     selection = List.filled_by(rng.below(8), _ => rng.below(before.size))
-    expect_place(View { selection, top, focus: rng.below(before.size) }, before, after, hashing)
+    expect_place(
+      View { selection, top, focus: :row(rng.below(before.size)) },
+      before,
+      after,
+      hashing,
+    )
   }
 }
 
@@ -612,8 +619,8 @@ fn view_after(before: Str, after: Str, view: View) -> View {
 }
 
 test "a removed row passes on its focus, but not its selection" {
-  view = View { selection: [2, 4], focus: 2 }
-  expect view_after("abcde", "abde", view) == View { selection: [3], focus: 2 }
+  view = View { selection: [2, 4], focus: :row(2) }
+  expect view_after("abcde", "abde", view) == View { selection: [3], focus: :row(2) }
   expect view_after("abcde", "", view) == View {}
 }
 
@@ -645,8 +652,8 @@ test top_after {
 
 test "a window that loses its last rows fills up from above" {
   for (height, top) in [(3, 3), (9_223_372_036_854_775_807, 0), (0, 5)] {
-    view = View { selection: [7], top: 5, focus: 7, height }
-    expect view_after("abcdefgh", "abcdef", view) == View { top, focus: 5, height }
+    view = View { selection: [7], top: 5, focus: :row(7), height }
+    expect view_after("abcdefgh", "abcdef", view) == View { top, focus: :row(5), height }
   }
 }
 
@@ -667,8 +674,8 @@ fn expect_window(view: View, before: [Row], after: [Row], hashing: Hashing) {
   expect top == 0 or after.size - top >= height
 
   visible = visible_rows(view, before.size)
-  if view.follow is :focus and view.focus is some(focus) and visible.has(focus) {
-    expect after.is_empty() or (new_view.focus is some(row) and 0 <= row - top < height)
+  if view.follow is :focus and view.focus is :row(focus) and visible.has(focus) {
+    expect after.is_empty() or (new_view.focus is :row(row) and 0 <= row - top < height)
   }
 
   if view.follow is not :nothing { return }
@@ -706,7 +713,7 @@ fn all_windows(size: Size) -> List<View> {
     for height in 1..=size + 1 {
       for follow in Follow.all {
         views.push(View { top, height, follow })
-        for focus in 0..size { views.push(View { top, focus, height, follow }) }
+        for focus in 0..size { views.push(View { top, focus: :row(focus), height, follow }) }
       }
     }
   }
@@ -721,7 +728,7 @@ fn drawn_window(edit rng: random.Rng, size: Size) -> View {
 
   top = rng.below(size)
   near_top = min(top + rng.below(8), size - 1)
-  focus = [none, some(near_top), some(rng.below(size))][rng.below(3)]
+  focus = [Focus.nowhere, :row(near_top), :row(rng.below(size))][rng.below(3)]
   View { selection: List.filled_by(rng.below(4), _ => rng.below(size)), top, focus, height, follow }
 }
 
@@ -736,8 +743,9 @@ test "and so do windows on longer lists, from all duplicates to all unique" (see
 
 test "following the focus keeps it on its line, if it was visible" {
   for (focus, new_focus, top) in [(5, 0, 0), (7, 7, 5), (1, 2, 6)] {
-    view = View { top: 5, focus, height: 3, follow: :focus }
-    expect view_after("abcdefghij", "fabcdeghij", view) == View { ..view, top, focus: new_focus }
+    view = View { top: 5, focus: :row(focus), height: 3, follow: :focus }
+    expect view_after("abcdefghij", "fabcdeghij", view)
+      == View { ..view, top, focus: :row(new_focus) }
   }
 }
 
@@ -758,10 +766,10 @@ test top_following {
 test "a view is refused for the first thing that's wrong with it" {
   (rows, hashing) = (rows_of("abc"), each(Hashing.all))
   refusals: List<(View, BadView)> = [
-    (View { selection: [3], top: 3, focus: 3 }, :selection_outside(3)),
-    (View { top: 3, focus: 3 }, :top_outside(3)),
-    (View { focus: 3, height: -1 }, :focus_outside(3)),
-    (View { focus: 2, height: -1 }, :negative_height(-1)),
+    (View { selection: [3], top: 3, focus: :row(3) }, :selection_outside(3)),
+    (View { top: 3, focus: :row(3) }, :top_outside(3)),
+    (View { focus: :row(3), height: -1 }, :focus_outside(3)),
+    (View { focus: :row(2), height: -1 }, :negative_height(-1)),
     (View { height: -1, follow: :end }, :negative_height(-1)),
     (View { follow: :start }, :follow_without_height),
     (View { follow: :end }, :follow_without_height),

@@ -159,7 +159,7 @@ pub spec fn hashes_agree(
 pub spec fn is_view_of(view: View, size: Size) -> Bool {
   (every row in view.selection { 0 <= row < size })
     and 0 <= view.top < max(size, 1)
-    and (if view.focus is some(focus) { 0 <= focus < size } else { true })
+    and (if view.focus is :row(focus) { 0 <= focus < size } else { true })
     and view.height >= 0
     and (view.follow is :nothing or view.height > 0)
 }

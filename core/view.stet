@@ -11,10 +11,14 @@ import ./window_promises {
 pub data View {
   selection: List<Int> = [],  // The indexes of the selected rows, in any order.
   top: Int = 0,               // The index of the top visible row, or 0 in an empty list.
-  focus: Int? = none,         // The index of the row with the keyboard cursor, if there is one.
+  focus: Focus = :nowhere,    // The row with the keyboard cursor, if there is one.
   height: Int = 0,            // How many rows the window has room for, or 0 if that isn't known.
   follow: Follow = :nothing,  // Following anything needs a height.
 }
+
+// No row, which is 0 in C, or the index of one. This isn't an optional, since passing an `Int?` to
+// C pads the library's own optional indexes too, which slows long lists.
+pub type Focus = nowhere | row(Int)
 
 // What the window keeps up with, unless the user has scrolled away from it.
 pub type Follow =
@@ -58,7 +62,7 @@ pub fn View.problem(self, size: Size) -> BadView? {
   }
 
   if @top != 0 and not 0 <= @top < size { return :top_outside(@top) }
-  if @focus is some(row) and not 0 <= row < size { return :focus_outside(row) }
+  if @focus is :row(row) and not 0 <= row < size { return :focus_outside(row) }
   if @height < 0 { return :negative_height(@height) }
   if @follow is not :nothing and @height == 0 { return :follow_without_height }
   none
@@ -108,10 +112,10 @@ pub fn View.followed(self, matching: Matching) -> View {
     if matching.destinations[row] is some(new_row) { selection.push(new_row) }
   }
 
-  focus: Int? = if @focus is some(row) and not matching.origins.is_empty() {
-    row_or_place(row, matching)
+  focus: Focus = if @focus is :row(row) and not matching.origins.is_empty() {
+    :row(row_or_place(row, matching))
   } else {
-    none
+    :nowhere
   }
 
   top = if @height == 0 {

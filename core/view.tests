@@ -37,24 +37,24 @@ test top_after {
   0, "", "abc"       => 0
 }
 
-fn focus_after(focus: Int?, before: Str, after: Str) -> Int? {
+fn focus_after(focus: Focus, before: Str, after: Str) -> Focus {
   follow(View { focus }, before, after).focus
 }
 
 test focus_after {
   // The focus stays on its row, even if that moves.
-  0, "abc", "xyabc"  => 2
-  3, "abcd", "dabc"  => 0
+  :row(0), "abc", "xyabc"  => :row(2)
+  :row(3), "abcd", "dabc"  => :row(0)
   // It passes to a removed row's old place.
-  1, "abcd", "acd"   => 1
-  1, "abcd", "axyd"  => 1
-  2, "abcde", "adeb" => 1
-  3, "abcd", "ab"    => 1
-  2, "abc", "xyz"    => 0
+  :row(1), "abcd", "acd"   => :row(1)
+  :row(1), "abcd", "axyd"  => :row(1)
+  :row(2), "abcde", "adeb" => :row(1)
+  :row(3), "abcd", "ab"    => :row(1)
+  :row(2), "abc", "xyz"    => :row(0)
   // There's nothing to focus, or there was no focus.
-  2, "abc", ""       => none
-  none, "abc", "abc" => none
-  none, "", "abc"    => none
+  :row(2), "abc", ""       => :nowhere
+  :nowhere, "abc", "abc"   => :nowhere
+  :nowhere, "", "abc"      => :nowhere
 }
 
 test "a view has to be inside its list" {
@@ -65,8 +65,8 @@ test "a view has to be inside its list" {
   expect View { selection: [0] }.problem(0) == :selection_outside(0)
   expect View { top: 3 }.problem(3) == :top_outside(3)
   expect View { top: -1 }.problem(3) == :top_outside(-1)
-  expect View { focus: 2 }.problem(3) is none
-  expect View { focus: 3 }.problem(3) == :focus_outside(3)
-  expect View { focus: -1 }.problem(3) == :focus_outside(-1)
-  expect View { focus: 0 }.problem(0) == :focus_outside(0)
+  expect View { focus: :row(2) }.problem(3) is none
+  expect View { focus: :row(3) }.problem(3) == :focus_outside(3)
+  expect View { focus: :row(-1) }.problem(3) == :focus_outside(-1)
+  expect View { focus: :row(0) }.problem(0) == :focus_outside(0)
 }

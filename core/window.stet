@@ -1,7 +1,7 @@
 // Chooses the top row of a window whose height is known.
 
 import ./matching { Matching }
-import ./view { View }
+import ./view { Focus, View }
 import ./window_promises {
   in_range, is_best_top, is_visible, is_window_top, keeps_most_in_sight, shown_from, shows_most,
 }
@@ -9,7 +9,7 @@ import ./window_promises {
 part lemmas/window
 
 // The first rule that applies decides.
-pub fn new_top(view: View, new_focus: Int?, matching: Matching) -> Size {
+pub fn new_top(view: View, new_focus: Focus, matching: Matching) -> Size {
   proved require view.height > 0, view.problem(matching.destinations.size) is none
   claim is_window_top(
     matching.kept_rows(),
@@ -45,14 +45,15 @@ pub fn new_top(view: View, new_focus: Int?, matching: Matching) -> Size {
 }
 
 // The top that keeps up with what the view follows, if that was in sight.
-fn following_top(view: View, old_size: Size, new_focus: Int?, last_top: Size) -> Size? {
+fn following_top(view: View, old_size: Size, new_focus: Focus, last_top: Size) -> Size? {
   match view.follow {
     :nothing => none
     :start => if view.top == 0 { 0 } else { none }
     :end => if old_size - view.top <= view.height { last_top } else { none }
     :focus => {
-      line = (try view.focus) - view.top
-      if 0 <= line < view.height { ((try new_focus) - line).clamp(0, last_top) } else { none }
+      (:row(old_row), :row(new_row)) = (view.focus, new_focus) else return none
+      line = old_row - view.top
+      if 0 <= line < view.height { (new_row - line).clamp(0, last_top) } else { none }
     }
   }
 }

@@ -5,7 +5,7 @@
 
 import ./promises { is_next_top }
 import ./screen { Cell }
-import ./view { View }
+import ./view { Focus, View }
 
 pub spec fn kept_rows(cells: [Cell]) -> List<Int> {
   cells.map(cell => if cell is :kept(i) | :refreshed(i, _) { i } else { -1 })
@@ -15,8 +15,8 @@ pub spec fn is_visible(view: View, row: Int) -> Bool { view.top <= row < view.to
 
 // The focus is on its row, or in its old place if that was removed. Only an empty list loses it.
 pub spec fn keeps_focus(kept: [Int], stayed: [Int], before: View, after: View) -> Bool {
-  old_focus = before.focus else return after.focus is none
-  focus = after.focus else return kept.size == 0
+  :row(old_focus) = before.focus else return after.focus is :nowhere
+  :row(focus) = after.focus else return kept.size == 0
   0 <= focus < kept.size
     and if kept.has(old_focus) {
       kept[focus] == old_focus
@@ -32,8 +32,8 @@ pub spec fn fills_window(view: View, size: Int) -> Bool {
 
 // A focus that's followed, and was visible, still is.
 pub spec fn keeps_focus_in_sight(before: View, after: View, new_size: Int) -> Bool {
-  if before.follow is :focus and before.focus is some(row) and is_visible(before, row) {
-    new_size == 0 or (after.focus is some(focus) and is_visible(after, focus))
+  if before.follow is :focus and before.focus is :row(row) and is_visible(before, row) {
+    new_size == 0 or (after.focus is :row(focus) and is_visible(after, focus))
   } else {
     true
   }
@@ -72,7 +72,7 @@ pub spec fn is_window_top(
   stayed: [Int],
   old_size: Int,
   before: View,
-  new_focus: Int?,
+  new_focus: Focus,
   top: Int,
 ) -> Bool {
   (size, height) = (kept.size, before.height)
@@ -82,9 +82,9 @@ pub spec fn is_window_top(
   }
 
   if before.follow is :focus
-      and before.focus is some(row)
+      and before.focus is :row(row)
       and is_visible(before, row)
-      and new_focus is some(focus) {
+      and new_focus is :row(focus) {
     return top == in_range(focus - (row - before.top), size, height)
   }
 

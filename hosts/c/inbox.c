@@ -71,7 +71,7 @@ static void draw(const Inbox *screen, const rowdiff_View *view) {
     bool is_selected = false;
     for (size_t i = 0; i < view->selection.size; i++) is_selected |= view->selection.data[i] == row;
     bool is_visible = row >= view->top && row - view->top < view->height;
-    bool has_focus = view->focus.is_some && view->focus.value == row;
+    bool has_focus = view->focus.kind == rowdiff_Focus_row && view->focus.row == row;
     printf("%c %c [%c] %s\n", is_visible ? '|' : ' ', has_focus ? '>' : ' ',
            is_selected ? 'x' : ' ', screen->messages[row].subject);
   }
@@ -92,7 +92,7 @@ int main(void) {
   rowdiff_View view = {
       .selection = {.data = selected, .size = 2},
       .top = 0,
-      .focus = {.is_some = true, .value = 1},
+      .focus = {.kind = rowdiff_Focus_row, .row = 1},
       .height = 5,
       .follow = rowdiff_Follow_start,  // New mail shows, unless the user has scrolled down.
   };

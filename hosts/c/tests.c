@@ -133,7 +133,8 @@ static void test_the_view_is_followed_or_refused(void) {
   rowdiff_View moved = result.ok.view;
   CHECK(moved.top == 3 && moved.selection.size == 2);
   CHECK(moved.selection.data[0] == 0 && moved.selection.data[1] == 2);
-  CHECK(!moved.focus.is_some && moved.height == 0 && moved.follow == rowdiff_Follow_nothing);
+  CHECK(moved.focus.kind == rowdiff_Focus_nowhere);
+  CHECK(moved.height == 0 && moved.follow == rowdiff_Follow_nothing);
   rowdiff_drop_Changes(&result.ok);
 
   selected[1] = -1;
@@ -149,7 +150,7 @@ static void test_a_window_is_kept_or_refused(void) {
       .new = {.rows = {{9, 0}, {1, 0}, {3, 0}, {4, 0}, {5, 0}}, .size = 5},
   };
   rowdiff_View view = {
-      .top = 1, .focus = {.is_some = true, .value = 3}, .height = INT64_MIN,
+      .top = 1, .focus = {.kind = rowdiff_Focus_row, .row = 3}, .height = INT64_MIN,
       .follow = rowdiff_Follow_end,
   };
 
@@ -157,7 +158,7 @@ static void test_a_window_is_kept_or_refused(void) {
   CHECK(result.kind == rowdiff_ChangesOrBadView_failed);
   CHECK(result.failed.kind == rowdiff_BadView_focus_outside && result.failed.focus_outside == 3);
 
-  view.focus.value = 1;
+  view.focus.row = 1;
   result = compare(&lists, &view);
   CHECK(result.kind == rowdiff_ChangesOrBadView_failed);
   CHECK(result.failed.kind == rowdiff_BadView_negative_height);
@@ -172,7 +173,7 @@ static void test_a_window_is_kept_or_refused(void) {
   result = compare(&lists, &view);
   CHECK(result.kind == rowdiff_ChangesOrBadView_ok);
   rowdiff_View moved = result.ok.view;
-  CHECK(moved.top == 3 && moved.focus.is_some && moved.focus.value == 2);
+  CHECK(moved.top == 3 && moved.focus.kind == rowdiff_Focus_row && moved.focus.row == 2);
   CHECK(moved.height == 2 && moved.follow == rowdiff_Follow_end);
   rowdiff_drop_Changes(&result.ok);
 }
