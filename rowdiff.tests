@@ -175,6 +175,19 @@ fn window_top_on(screen: [Widget], old_size: Size, view: View) -> Int {
     }
   }
 
+  top = unscrolled_top_on(screen, visible, view)
+  (:row(old_focus), :row(focus)) = (view.focus, focus_on(screen, view.focus)) else return top
+  if not visible.has(old_focus) { return top }
+
+  var scrolled = top
+  while focus < scrolled { scrolled -= 1 }
+  while focus - scrolled >= view.height { scrolled += 1 }
+  if keeps_rows_on(screen, visible, view, scrolled) { scrolled } else { top }
+}
+
+// Rules 2 to 5, which don't look at the focus.
+fn unscrolled_top_on(screen: [Widget], visible: [Int], view: View) -> Int {
+  last_top = max(screen.size - view.height, 0)
   if index_on(screen, view.top) is some(top) and screen[top].stayed() {
     return top.clamp(0, last_top)
   }
@@ -190,6 +203,14 @@ fn window_top_on(screen: [Widget], old_size: Size, view: View) -> Int {
   }
 
   place
+}
+
+// If any window shows most of the visible rows, this one shows most of them, or the old top row.
+fn keeps_rows_on(screen: [Widget], visible: [Int], view: View, top: Int) -> Bool {
+  (left, height) = (visible.filter_map(i => index_on(screen, i)), view.height)
+  (every other in 0..screen.size { 2 * count_in_window(left, other, height) <= visible.size })
+    or 2 * count_in_window(left, top, height) > visible.size
+    or (index_on(screen, view.top) is some(row) and 0 <= row - top < height)
 }
 
 fn expect_place(view: View, before: [Row], after: [Row], hashing: Hashing) {
@@ -761,6 +782,58 @@ test top_following {
   :start, "abcde", 1 => 2
   :end, "abcde", 1   => 2
   :focus, "abcde", 0 => 1
+}
+
+fn focus_and_top_after(before: Str, after: Str, top: Int, height: Int, focus: Int) -> (Focus, Int) {
+  view = view_after(before, after, View { top, focus: :row(focus), height })
+  (view.focus, view.top)
+}
+
+test focus_and_top_after {
+  // A row arrives just above the bottom line, which only matters to a focus on that line.
+  "abcdefgh", "abcxdefgh", 1, 3, 3          => (:row(4), 2)
+  "abcdefgh", "abcxdefgh", 1, 3, 2          => (:row(2), 1)
+  // The focused row is dragged up to the first line, or down past the last.
+  "abcdefgh", "aebcdfgh", 1, 4, 4           => (:row(1), 1)
+  "abcdefgh", "abdecfgh", 0, 4, 2           => (:row(4), 1)
+  // No window shows most of the rows, or one shows the whole list.
+  "abcd", "awxbyzcd", 0, 3, 2               => (:row(6), 4)
+  "abcd", "awxbyzcd", 0, Int.max_value(), 2 => (:row(6), 0)
+  // The focus wasn't visible, or there's no height.
+  "abcdefgh", "abcxdefgh", 1, 3, 4          => (:row(5), 1)
+  "abcdefgh", "abcxdefgh", 1, 3, 0          => (:row(0), 1)
+  "abcdefgh", "abcxdefgh", 1, 0, 3          => (:row(4), 1)
+  // Scrolling would lose the top row and most of the rows, which still fit in a window.
+  "abcdefgh", "acdefghb", 0, 3, 1           => (:row(7), 0)
+  "abcdefgh", "awxyzbcdefgh", 0, 3, 1       => (:row(5), 0)
+  "abcdefgh", "gabcdefh", 5, 3, 6           => (:row(0), 5)
+  // Half of them isn't most.
+  "abcdefgh", "abcxydefgh", 0, 4, 3         => (:row(5), 0)
+  "abcdefgh", "axbcdefgh", 0, 2, 1          => (:row(2), 1)
+  // The window goes any distance with a focus on its top row.
+  "abcdefgh", "bcdefgha", 0, 3, 0           => (:row(7), 5)
+  "abcdefgh", "fabcdegh", 5, 3, 5           => (:row(0), 0)
+}
+
+test "the window scrolls to a focus that passed to another row" {
+  view = View { selection: [4], top: 0, focus: :row(4), height: 5 }
+  expect view_after("abcdefgh", "axbcdfgh", view) == View { top: 1, focus: :row(5), height: 5 }
+}
+
+test "what's followed decides the top if its condition is met, wherever the focus is" {
+  inbox = View { top: 0, focus: :row(2), height: 3, follow: :start }
+  expect view_after("abcde", "xabcde", inbox) == View { ..inbox, top: 0, focus: :row(3) }
+
+  log = View { top: 2, focus: :row(2), height: 3, follow: :end }
+  expect view_after("abcde", "abcdex", log) == View { ..log, top: 3, focus: :row(2) }
+
+  sorting = View { top: 1, focus: :row(4), height: 4, follow: :focus }
+  expect view_after("abcdefgh", "aebcdfgh", sorting) == View { ..sorting, top: 0, focus: :row(1) }
+}
+
+test "if its condition isn't met, the window scrolls to the focus" {
+  view = View { top: 1, focus: :row(3), height: 3, follow: each(Follow.start, :end) }
+  expect view_after("abcdefgh", "abcxdefgh", view) == View { ..view, top: 2, focus: :row(4) }
 }
 
 test "a view is refused for the first thing that's wrong with it" {

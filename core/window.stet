@@ -8,7 +8,8 @@ import ./window_promises {
 
 part lemmas/window
 
-// The first rule that applies decides.
+// What the view follows decides, if it was in sight. Otherwise the window keeps its rows, and then
+// scrolls to a focus that it would lose.
 pub fn new_top(view: View, new_focus: Focus, matching: Matching) -> Size {
   proved require view.height > 0, view.problem(matching.destinations.size) is none
   claim is_window_top(
@@ -25,23 +26,59 @@ pub fn new_top(view: View, new_focus: Focus, matching: Matching) -> Size {
     finds_most(matching.kept_rows(), matching.destinations.size, view)
   }
 
-  origins = matching.origins
-  last_top = max(origins.size - view.height, 0)
+  last_top = max(matching.origins.size - view.height, 0)
   if following_top(view, matching.destinations.size, new_focus, last_top) is some(top) {
     return top
   }
 
   if matching.destinations.is_empty() { return 0 }
-  if matching.destinations[view.top] is some(row) and origins[row] is :stayed(_) {
+  top = top_keeping_rows(view, matching, last_top)
+  scrolled = scrolled_to_focus(view, new_focus, top) else return top
+
+  // Keeping the user's rows in sight outranks showing the focus. See NOTES.md's open question.
+  if loses_rows(view, matching, scrolled, last_top) { top } else { scrolled }
+}
+
+// Keeps a top row that stayed in order, or else most of the visible rows, wherever the focus is.
+fn top_keeping_rows(view: View, matching: Matching, last_top: Size) -> Size {
+  proved require view.top >= 0, view.height > 0
+  proved require last_top == max(matching.origins.size - view.height, 0)
+
+  if matching.destinations[view.top] is some(row) and matching.origins[row] is :stayed(_) {
     return min(row, last_top)
   }
 
-  // Visible rows that were removed count in the total.
-  half = min(view.height, matching.destinations.size - view.top) / 2
+  half = half_of_visible(view, matching)
   place = min(matching.old_place(view.top), last_top)
   if still_shown(view, matching, place) > half { return place }
 
   top_showing_most(view, matching, last_top, more_than: half) else place
+}
+
+// The nearest top that shows the focus, if the focus was visible and this top would hide it.
+fn scrolled_to_focus(view: View, new_focus: Focus, top: Size) -> Size? {
+  (:row(old_row), :row(new_row)) = (view.focus, new_focus) else return none
+  if not was_visible(view, old_row) { return none }
+  if new_row < top { return new_row }
+  if new_row - top >= view.height { new_row - view.height + 1 } else { none }
+}
+
+// This top shows neither the old top row nor most of the visible rows, though most of them would
+// fit in one window.
+fn loses_rows(view: View, matching: Matching, top: Size, last_top: Size) -> Bool {
+  proved require view.top >= 0, view.height > 0
+  proved require last_top == max(matching.origins.size - view.height, 0)
+
+  if matching.destinations[view.top] is some(row) and 0 <= row - top < view.height { return false }
+
+  half = half_of_visible(view, matching)
+  still_shown(view, matching, top) <= half
+    and top_showing_most(view, matching, last_top, more_than: half) is not none
+}
+
+// Visible rows that were removed count in the total.
+fn half_of_visible(view: View, matching: Matching) -> Int {
+  min(view.height, matching.destinations.size - view.top) / 2
 }
 
 // The top that keeps up with what the view follows, if that was in sight.
