@@ -3,7 +3,8 @@
 import ./matching { Matching }
 import ./view { Focus, View }
 import ./window_promises {
-  in_range, is_best_top, is_visible, is_window_top, keeps_most_in_sight, shown_from, shows_most,
+  in_range, is_best_top, is_unscrolled_top, is_visible, is_window_top, keeps_most_in_sight,
+  shown_from, shows_most,
 }
 
 part lemmas/window
@@ -11,28 +12,29 @@ part lemmas/window
 // What the view follows decides, if it was in sight. Otherwise the window keeps its rows, and then
 // scrolls to a focus that it would lose.
 pub fn new_top(view: View, new_focus: Focus, matching: Matching) -> Size {
+  spec kept = matching.kept_rows()
+  spec stayed = matching.stayed_rows()
+  spec old_size = matching.destinations.size
+
   proved require view.height > 0, view.problem(matching.destinations.size) is none
-  claim is_window_top(
-    matching.kept_rows(),
-    matching.stayed_rows(),
-    matching.destinations.size,
-    view,
-    new_focus,
-    result,
-  )
-  claim if view.follow is :nothing {
-    keeps_most_in_sight(matching.kept_rows(), matching.destinations.size, view, result)
-  } by {
-    finds_most(matching.kept_rows(), matching.destinations.size, view)
+  claim is_window_top(kept, stayed, old_size, view, new_focus, result)
+  claim if view.follow is :nothing { keeps_most_in_sight(kept, old_size, view, result) } by {
+    finds_most(kept, old_size, view)
   }
 
   last_top = max(matching.origins.size - view.height, 0)
   if following_top(view, matching.destinations.size, new_focus, last_top) is some(top) {
+    prove is_unscrolled_top(kept, stayed, old_size, view, new_focus, top)
     return top
   }
 
-  if matching.destinations.is_empty() { return 0 }
+  if matching.destinations.is_empty() {
+    prove is_unscrolled_top(kept, stayed, old_size, view, new_focus, 0)
+    return 0
+  }
+
   top = top_keeping_rows(view, matching, last_top)
+  prove is_unscrolled_top(kept, stayed, old_size, view, new_focus, top)
   scrolled = scrolled_to_focus(view, new_focus, top) else return top
 
   // Keeping the user's rows in sight outranks showing the focus. See NOTES.md's open question.
@@ -68,6 +70,10 @@ fn scrolled_to_focus(view: View, new_focus: Focus, top: Size) -> Size? {
 fn loses_rows(view: View, matching: Matching, top: Size, last_top: Size) -> Bool {
   proved require view.top >= 0, view.height > 0
   proved require last_top == max(matching.origins.size - view.height, 0)
+  claim result
+      == not keeps_most_in_sight(matching.kept_rows(), matching.destinations.size, view, top) by {
+    finds_most(matching.kept_rows(), matching.destinations.size, view)
+  }
 
   if matching.destinations[view.top] is some(row) and 0 <= row - top < view.height { return false }
 

@@ -66,8 +66,49 @@ pub spec fn is_best_top(kept: [Int], before: View, top: Int) -> Bool {
     }
 }
 
-// The new top is the one that README.md's five rules give.
+// The new top is the one that README.md's five rules give, after any scroll to the focus.
 pub spec fn is_window_top(
+  kept: [Int],
+  stayed: [Int],
+  old_size: Int,
+  before: View,
+  new_focus: Focus,
+  top: Int,
+) -> Bool {
+  any unscrolled in 0..=kept.size {
+    is_unscrolled_top(kept, stayed, old_size, before, new_focus, unscrolled)
+      and top == scrolled_top(kept, old_size, before, new_focus, unscrolled)
+  }
+}
+
+// The nearest top that shows a focus which was visible, unless the user would lose their rows.
+pub spec fn scrolled_top(
+  kept: [Int],
+  old_size: Int,
+  before: View,
+  new_focus: Focus,
+  top: Int,
+) -> Int {
+  :row(focus) = new_focus else return top
+  if is_following(before, old_size) or not shows_focus(before) { return top }
+  nearest = max(min(top, focus), focus - before.height + 1)
+  if keeps_most_in_sight(kept, old_size, before, nearest) { nearest } else { top }
+}
+
+// The view follows something, and its condition is met.
+pub spec fn is_following(view: View, size: Int) -> Bool {
+  match view.follow {
+    :nothing => false
+    :start => view.top == 0
+    :end => size == 0 or is_visible(view, size - 1)
+    :focus => shows_focus(view)
+  }
+}
+
+pub spec fn shows_focus(view: View) -> Bool { view.focus is :row(row) and is_visible(view, row) }
+
+// This top is the one that README.md's five rules give.
+pub spec fn is_unscrolled_top(
   kept: [Int],
   stayed: [Int],
   old_size: Int,
