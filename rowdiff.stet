@@ -15,6 +15,7 @@ import ./core/twins
 import ./core/view { BadView, View }
 import ./core/window_promises {
   fills_window, is_window_top, keeps_focus, keeps_focus_in_sight, keeps_most_in_sight, kept_rows,
+  never_hides_focus_needlessly, never_scrolls_needlessly,
 }
 
 pub data Changes {
@@ -81,6 +82,19 @@ export fn compare(
   claim if succeeds and view.height > 0 and view.follow is :nothing {
     replayed(old_size, result.steps) is some(screen)
       and keeps_most_in_sight(kept_rows(screen), old_size, view, result.view.top)
+  }
+
+  claim if succeeds and view.height > 0 {
+    replayed(old_size, result.steps) is some(screen)
+      and never_hides_focus_needlessly(kept_rows(screen), old_size, view, result.view)
+      and never_scrolls_needlessly(
+        kept_rows(screen),
+        stayed_rows(screen, moved_rows(old_size, result.steps)),
+        old_size,
+        view,
+        result.view.focus,
+        result.view.top,
+      )
   }
 
   claim if succeeds {
@@ -165,6 +179,19 @@ export fn compare_hashed(
   claim if succeeds and view.height > 0 and view.follow is :nothing {
     replayed(old_size, result.steps) is some(screen)
       and keeps_most_in_sight(kept_rows(screen), old_size, view, result.view.top)
+  }
+
+  claim if succeeds and view.height > 0 {
+    replayed(old_size, result.steps) is some(screen)
+      and never_hides_focus_needlessly(kept_rows(screen), old_size, view, result.view)
+      and never_scrolls_needlessly(
+        kept_rows(screen),
+        stayed_rows(screen, moved_rows(old_size, result.steps)),
+        old_size,
+        view,
+        result.view.focus,
+        result.view.top,
+      )
   }
 
   claim if succeeds {

@@ -5,6 +5,7 @@ import ./promises { is_next_top, skips_no_row }
 import ./window
 import ./window_promises {
   fills_window, is_window_top, keeps_focus, keeps_focus_in_sight, keeps_most_in_sight,
+  never_hides_focus_needlessly, never_scrolls_needlessly,
 }
 
 // The user's place in a list.
@@ -104,6 +105,18 @@ pub fn View.followed(self, matching: Matching) -> View {
     keeps_most_in_sight(matching.kept_rows(), matching.destinations.size, self, result.top)
   }
 
+  claim if @height > 0 {
+    never_scrolls_needlessly(
+      matching.kept_rows(),
+      matching.stayed_rows(),
+      matching.destinations.size,
+      self,
+      result.focus,
+      result.top,
+    )
+  }
+
+  claim never_hides_focus_needlessly(matching.kept_rows(), matching.destinations.size, self, result)
   claim fills_window(result, matching.origins.size)
   claim keeps_focus_in_sight(self, result, matching.origins.size)
 

@@ -1,10 +1,11 @@
 // Chooses the top row of a window whose height is known.
 
 import ./matching { Matching }
+import ./promises { is_next_top }
 import ./view { Focus, View }
 import ./window_promises {
   in_range, is_best_top, is_unscrolled_top, is_visible, is_window_top, keeps_most_in_sight,
-  shown_from, shows_most,
+  never_scrolls_needlessly, shown_from, shows_most,
 }
 
 part lemmas/window
@@ -18,23 +19,24 @@ pub fn new_top(view: View, new_focus: Focus, matching: Matching) -> Size {
 
   proved require view.height > 0, view.problem(matching.destinations.size) is none
   claim is_window_top(kept, stayed, old_size, view, new_focus, result)
+  claim never_scrolls_needlessly(kept, stayed, old_size, view, new_focus, result)
   claim if view.follow is :nothing { keeps_most_in_sight(kept, old_size, view, result) } by {
     finds_most(kept, old_size, view)
   }
 
   last_top = max(matching.origins.size - view.height, 0)
   if following_top(view, matching.destinations.size, new_focus, last_top) is some(top) {
-    prove is_unscrolled_top(kept, stayed, old_size, view, new_focus, top)
+    proof only_one_top(kept, stayed, old_size, view, new_focus, top)
     return top
   }
 
   if matching.destinations.is_empty() {
-    prove is_unscrolled_top(kept, stayed, old_size, view, new_focus, 0)
+    proof only_one_top(kept, stayed, old_size, view, new_focus, 0)
     return 0
   }
 
   top = top_keeping_rows(view, matching, last_top)
-  prove is_unscrolled_top(kept, stayed, old_size, view, new_focus, top)
+  proof only_one_top(kept, stayed, old_size, view, new_focus, top)
   scrolled = scrolled_to_focus(view, new_focus, top) else return top
 
   // Keeping the user's rows in sight outranks showing the focus. See NOTES.md's open question.

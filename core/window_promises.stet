@@ -155,3 +155,35 @@ pub spec fn keeps_most_in_sight(kept: [Int], old_size: Int, before: View, top: I
     or shows_most(kept, old_size, before, top)
     or any j, row in kept { row == before.top and top <= j < top + before.height }
 }
+
+// A focus that was visible still is, unless what's followed decided the top, or the nearest window
+// that shows the focus would lose the user's rows.
+pub spec fn never_hides_focus_needlessly(
+  kept: [Int],
+  old_size: Int,
+  before: View,
+  after: View,
+) -> Bool {
+  :row(focus) = after.focus else return true
+  if is_following(before, old_size) or not shows_focus(before) or shows_focus(after) { return true }
+  nearest = if focus < after.top { focus } else { focus - before.height + 1 }
+  not keeps_most_in_sight(kept, old_size, before, nearest)
+}
+
+// The five rules' top stands if it shows the focus, or if the user had scrolled away from that.
+pub spec fn never_scrolls_needlessly(
+  kept: [Int],
+  stayed: [Int],
+  old_size: Int,
+  before: View,
+  new_focus: Focus,
+  top: Int,
+) -> Bool {
+  every unscrolled in 0..=kept.size {
+    has_focus = new_focus is :row(focus) and unscrolled <= focus < unscrolled + before.height
+    if is_unscrolled_top(kept, stayed, old_size, before, new_focus, unscrolled)
+        and (has_focus or not shows_focus(before)) {
+      top == unscrolled
+    }
+  }
+}

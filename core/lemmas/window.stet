@@ -28,3 +28,37 @@ proof fn finds_most(kept: [Int], old_size: Int, view: View) {
     a_visible_row_does_as_well(kept, view, other)
   }
 }
+
+// A row has only one old place.
+proof fn only_one_place(stayed: [Int], row: Int, one: Int, other: Int) {
+  require is_next_top(stayed, row, one), is_next_top(stayed, row, other)
+  decreases row
+  claim one == other
+
+  if row > 0 and not stayed.has(row - 1) { only_one_place(stayed, row - 1, one, other) }
+}
+
+// So the five rules give only one top.
+proof fn only_one_top(
+  kept: [Int],
+  stayed: [Int],
+  old_size: Int,
+  view: View,
+  new_focus: Focus,
+  top: Int,
+) {
+  require is_unscrolled_top(kept, stayed, old_size, view, new_focus, top)
+  claim every other in 0..=kept.size {
+    if is_unscrolled_top(kept, stayed, old_size, view, new_focus, other) { other == top }
+  }
+
+  prove every one in 0..=kept.size {
+    every other in 0..=kept.size {
+      if is_next_top(stayed, view.top, one) and is_next_top(stayed, view.top, other) {
+        one == other
+      }
+    }
+  } by {
+    only_one_place(stayed, view.top, one, other)
+  }
+}
