@@ -836,6 +836,23 @@ test "if its condition isn't met, the window scrolls to the focus" {
   expect view_after("abcdefgh", "abcxdefgh", view) == View { ..view, top: 2, focus: :row(4) }
 }
 
+test "and in any list, it gets the same top as if it followed nothing" (seed: u64) {
+  var rng = random.new(seed)
+  (before, after) = drawn_lists(edit rng)
+  if before.size < 3 { return }
+
+  // The window shows the focus, but neither end of the list.
+  top = 1 + rng.below(before.size - 2)
+  height = 1 + rng.below(before.size - 1 - top)
+  view = View { top, focus: :row(top + rng.below(height)), height }
+  hashing = Hashing.all[rng.below(3)]
+  expect_window(view, before, after, hashing)
+  for follow in [Follow.start, :end] {
+    expect changes_between(before, after, View { ..view, follow }, hashing).view.top
+      == changes_between(before, after, view, hashing).view.top
+  }
+}
+
 test "a view is refused for the first thing that's wrong with it" {
   (rows, hashing) = (rows_of("abc"), each(Hashing.all))
   refusals: List<(View, BadView)> = [

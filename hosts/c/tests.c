@@ -193,8 +193,7 @@ static bool same_id(void *context, int64_t old_row, int64_t new_row) {
   return old_id(context, old_row) == new_id(context, new_row);
 }
 
-static int64_t top_among_a_million(int64_t top, int64_t height) {
-  rowdiff_View view = {.top = top, .height = height};
+static int64_t top_after_moving(rowdiff_View view) {
   rowdiff_ChangesOrBadView result = rowdiff_compare_hashed(
       1000000, 1000000, &view, old_id, NULL, new_id, NULL, same_id, NULL, same_id, NULL);
   CHECK(result.kind == rowdiff_ChangesOrBadView_ok);
@@ -203,11 +202,28 @@ static int64_t top_among_a_million(int64_t top, int64_t height) {
   return new_top;
 }
 
+static int64_t top_among_a_million(int64_t top, int64_t height) {
+  return top_after_moving((rowdiff_View){.top = top, .height = height});
+}
+
 static void test_a_window_of_any_height_finds_its_rows_among_a_million(void) {
   CHECK(top_among_a_million(750000, 50) == 50000);
   CHECK(top_among_a_million(750000, 500000) == 50000);
   CHECK(top_among_a_million(750000, 900000) == 100000);  // Its old place still shows most of them.
   CHECK(top_among_a_million(750000, INT64_MAX) == 0);
+}
+
+static int64_t top_with_focus(int64_t top, int64_t height, int64_t focus) {
+  return top_after_moving((rowdiff_View){
+      .top = top, .focus = {.kind = rowdiff_Focus_row, .row = focus}, .height = height});
+}
+
+static void test_a_window_of_any_height_scrolls_to_its_focus_among_a_million(void) {
+  CHECK(top_with_focus(699990, 50, 700005) == 5);
+  CHECK(top_with_focus(699990, 50, 700040) == 999950);      // It wasn't visible.
+  CHECK(top_with_focus(500000, 500000, 700000) == 0);
+  CHECK(top_with_focus(500000, 500000, 999999) == 500000);  // Scrolling would lose the other rows.
+  CHECK(top_with_focus(500000, INT64_MAX, 999999) == 0);
 }
 
 static rowdiff_TryStatus try_compare(rowdiff_Heap *heap, Lists *lists) {
@@ -277,6 +293,7 @@ int main(void) {
   test_the_view_is_followed_or_refused();
   test_a_window_is_kept_or_refused();
   test_a_window_of_any_height_finds_its_rows_among_a_million();
+  test_a_window_of_any_height_scrolls_to_its_focus_among_a_million();
   test_a_call_that_stops_can_be_survived();
   test_a_callback_that_contradicts_itself_is_named();
   test_a_fickle_callback_is_only_asked_about_real_rows();
