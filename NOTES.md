@@ -5,6 +5,8 @@ Should seeing my focus (rule 15) outrank seeing my top row or most of my rows (r
 - New `acdefghb` keeps top 0. The ticket's top of 5 would show only `b` of `abc`.
 - New `awxyzbcdefgh` keeps top 0 too, for the same reason, where the ticket's is 3. Top 4 would show the focus and keep rule 10, but that's more than "just far enough".
 
+With height 4 and focus 3, it only takes two rows arriving above the cursor: `abcxydefgh` keeps top 0, since no window shows both `d` and most of `abcd`. The exception also holds when I follow something whose condition isn't met, because of rule 18.
+
 ## Rules that must always hold
 1. Applying the steps in order turns my old list into exactly the new one, even with duplicate identities. No step reaches outside the list.
 2. A row that's in both lists is never removed and reinserted.
