@@ -45,3 +45,57 @@ letter is a row, and a digit after it is its contents. Times are rough.
 4. **Hundreds of copies are slow too, if many identities have them.** README.md only warns of thousands.
    With 500 copies of every identity, `compare_hashed` takes 5 s to shuffle 100,000 rows, and 55 s for a
    million, where unique rows take 2 s. Should that be quicker, or the warning wider?
+
+## 2027-01-07, again, at 8c59d67
+
+**No bug found.** I called the C release where the review above didn't, from callers that aren't committed.
+
+- That review's model stopped at 300 rows. I checked about 13,000 changes to lists of 300 to a million
+  rows, and 900,000 to shorter ones, against a new model, with eight kinds of hash and, below 4,000 rows,
+  with none. It replayed the steps, and checked the fewest moves, that neighbors move together, the
+  selection, the focus and the window. It also counted the questions, which a window never changed.
+- I timed up to 10,000 edits among a million rows that are mostly placeholders, separators or one log
+  line, a million rows against twenty, and sorts within groups. The slowest took 3 s.
+- I called it from C99 and C++, from a static program and a plugin, on a fiber, and on threads with as
+  little as 96 KiB of stack. I left a callback by `longjmp` and by throwing, gave sizes at and past the
+  limit, and looked for leaks over 80,000 calls.
+
+### For the owner to decide
+The four gaps above are still open. These are more, worst first. None breaks a rule in SPEC.md, README.md
+or NOTES.md, but each could hurt a user.
+
+5. **Reordering twins selects the other one,** even if nothing is deleted or edited. The user drags `a1`
+   down a row, and Delete then destroys `a2`. Sorting does it too, and so does dragging a section whose
+   header shares an identity. Each result below is the same with and without hashes.
+
+   | Old list | New list | Selection | New selection | Where those rows went |
+   |-|-|-|-|-|
+   | `a1 a2 b` | `a2 a1 b` | [0] | [0] | [1] |
+   | `s1 a b s2 c d` | `s2 c d s1 a b` | [0, 1, 2] | [0, 4, 5] | [3, 4, 5] |
+
+   NOTES.md says that such copies are refreshed and not moved. Keeping the selection would sometimes take
+   more moves than the fewest. Which matters more?
+
+6. **If the focused row is removed during a sort, the cursor lands far from its neighbors.** Reverse 1,000
+   unique rows and remove row 500, with top 490, height 20 and focus 500. Its neighbors are now rows 498
+   and 499. But only one row "stayed in order", and a tie decides which, so the old place is an end of the
+   list, and the two functions choose opposite ends.
+
+   | Function | New focus | New top | New top, following the focus |
+   |-|-:|-:|-:|
+   | `compare` | 0 | 490 | 0 |
+   | `compare_hashed` | 998 | 490 | 979 |
+
+   So the cursor is hidden, or if the user follows it, as README.md advises, they lose their place. Should
+   the focus pass to a neighbor that moved?
+
+7. **A log that repeats a line can throw the reader to its end.** A log of 1,000 lines drops its first,
+   `a1`, as `a2` arrives at the end. With top 0, selection [0] and no height, that's a move, so the top is
+   999 and the new line is selected. This needs an identity that repeats, such as a line's message. Should
+   README.md warn that a log needs an id for each line?
+
+8. **A heap only lasts for one `rowdiff_free_heap`, and README.md doesn't say so.** Loop over its
+   `rowdiff_TRY` example with `heap` declared outside the loop, as a program that redraws might. The first
+   call works, and the later ones give `rowdiff_HEAP_LOST`, so the list stops updating. The header says
+   that this status means that an earlier call stopped, but none did, and `rowdiff_stopped()` is NULL.
+   Zeroing the heap before each call works. Should README.md say that?
