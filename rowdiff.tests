@@ -803,9 +803,12 @@ test focus_and_top_after {
   "abcdefgh", "abcxdefgh", 1, 3, 4          => (:row(5), 1)
   "abcdefgh", "abcxdefgh", 1, 3, 0          => (:row(0), 1)
   "abcdefgh", "abcxdefgh", 1, 0, 3          => (:row(4), 1)
-  // Scrolling would lose the top row and most of the rows, which still fit in a window.
+  // The nearest window with the focus would lose the rows, but one further down or up keeps them.
+  "abcdefgh", "awxyzbcdefgh", 0, 3, 1       => (:row(5), 4)
+  "abcdefgh", "deabcfgh", 2, 3, 4           => (:row(1), 0)
+  // Each one with the focus would lose the top row and most of the rows, which still fit in one.
   "abcdefgh", "acdefghb", 0, 3, 1           => (:row(7), 0)
-  "abcdefgh", "awxyzbcdefgh", 0, 3, 1       => (:row(5), 0)
+  "abcdefgh", "eabcdfgh", 3, 3, 4           => (:row(0), 4)
   "abcdefgh", "gabcdefh", 5, 3, 6           => (:row(0), 5)
   // Half of them isn't most.
   "abcdefgh", "abcxydefgh", 0, 4, 3         => (:row(5), 0)
@@ -813,6 +816,25 @@ test focus_and_top_after {
   // The window goes any distance with a focus on its top row.
   "abcdefgh", "bcdefgha", 0, 3, 0           => (:row(7), 5)
   "abcdefgh", "fabcdegh", 5, 3, 5           => (:row(0), 0)
+}
+
+// A row for each of these ids.
+fn rows_from(first: Int, end: Int) -> List<Row> {
+  List.filled_by(end - first, k => Row { id: first + k, contents: 0 })
+}
+
+test "a window of new rows above the focus scrolls until most of the old ones show too" {
+  after = rows_from(0, 103) + rows_from(300, 330) + rows_from(103, 300)
+  view = View { top: 100, focus: :row(105), height: 30 }
+  expect changes_between(rows_from(0, 300), after, view, each(Hashing.all)).view
+    == View { ..view, top: 119, focus: :row(135) }
+}
+
+test "the window looks further for the focus unless what it follows decides" {
+  for (follow, top) in [(Follow.end, 4), (:start, 0)] {
+    view = View { top: 0, focus: :row(1), height: 3, follow }
+    expect view_after("abcdefgh", "awxyzbcdefgh", view) == View { ..view, top, focus: :row(5) }
+  }
 }
 
 test "the window scrolls to a focus that passed to another row" {

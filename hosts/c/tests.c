@@ -222,7 +222,8 @@ static void test_a_window_of_any_height_scrolls_to_its_focus_among_a_million(voi
   CHECK(top_with_focus(699990, 50, 700005) == 5);
   CHECK(top_with_focus(699990, 50, 700040) == 999950);      // It wasn't visible.
   CHECK(top_with_focus(500000, 500000, 700000) == 0);
-  CHECK(top_with_focus(500000, 500000, 999999) == 500000);  // Scrolling would lose the other rows.
+  CHECK(top_with_focus(500000, 500000, 999999) == 49999);   // Any nearer would lose the other rows.
+  CHECK(top_with_focus(699970, 50, 700005) == 999950);      // No window has it and the other rows.
   CHECK(top_with_focus(500000, INT64_MAX, 999999) == 0);
 }
 
