@@ -178,11 +178,16 @@ fn window_top_on(screen: [Widget], old_size: Size, view: View) -> Int {
   top = unscrolled_top_on(screen, visible, view)
   (:row(old_focus), :row(focus)) = (view.focus, focus_on(screen, view.focus)) else return top
   if not visible.has(old_focus) { return top }
+  if 0 <= focus - top < view.height { return top }
 
-  var scrolled = top
-  while focus < scrolled { scrolled -= 1 }
-  while focus - scrolled >= view.height { scrolled += 1 }
-  if keeps_rows_on(screen, visible, view, scrolled) { scrolled } else { top }
+  tops_keeping_both(screen, visible, view, focus).min_by(other => (other - top).abs()) else top
+}
+
+// The tops that show this row of the screen, and keep the user's rows in sight too.
+fn tops_keeping_both(screen: [Widget], visible: [Int], view: View, focus: Int) -> List<Int> {
+  List
+    .filled_by(max(screen.size - view.height, 0) + 1, top => top)
+    .filter(top => 0 <= focus - top < view.height and keeps_rows_on(screen, visible, view, top))
 }
 
 // Rules 2 to 5, which don't look at the focus.

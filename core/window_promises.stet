@@ -156,8 +156,8 @@ pub spec fn keeps_most_in_sight(kept: [Int], old_size: Int, before: View, top: I
     or any j, row in kept { row == before.top and top <= j < top + before.height }
 }
 
-// A focus that was visible still is, unless what's followed decided the top, or the nearest window
-// that shows the focus would lose the user's rows.
+// A focus that was visible still is, unless what's followed decided the top, or every window that
+// shows the focus would lose the user's rows.
 pub spec fn never_hides_focus_needlessly(
   kept: [Int],
   old_size: Int,
@@ -166,8 +166,9 @@ pub spec fn never_hides_focus_needlessly(
 ) -> Bool {
   :row(focus) = after.focus else return true
   if is_following(before, old_size) or not shows_focus(before) or shows_focus(after) { return true }
-  nearest = if focus < after.top { focus } else { focus - before.height + 1 }
-  not keeps_most_in_sight(kept, old_size, before, nearest)
+  every top in 0..=max(kept.size - before.height, 0) {
+    if top <= focus < top + before.height { not keeps_most_in_sight(kept, old_size, before, top) }
+  }
 }
 
 // The five rules' top stands if it shows the focus, or if the user had scrolled away from that.
