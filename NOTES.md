@@ -1,12 +1,5 @@
 # Notes
 
-## Open question
-Should seeing my focus (rule 15) outrank seeing my top row or most of my rows (rule 10)? The ticket that asked for rule 15 doesn't name rule 10, so rule 10 wins. Where scrolling to the focus would break it, the window doesn't scroll, and **the focus is still hidden.** With old `abcdefgh`, top 0, height 3 and focus 1:
-- New `acdefghb` keeps top 0. The ticket's top of 5 would show only `b` of `abc`.
-- New `awxyzbcdefgh` keeps top 0 too, for the same reason, where the ticket's is 3. Top 4 would show the focus and keep rule 10, but that's more than "just far enough".
-
-With height 4 and focus 3, it only takes two rows arriving above the cursor: `abcxydefgh` keeps top 0, since no window shows both `d` and most of `abcd`. The exception also holds when I follow something whose condition isn't met, because of rule 18.
-
 ## Rules that must always hold
 1. Applying the steps in order turns my old list into exactly the new one, even with duplicate identities. No step reaches outside the list.
 2. A row that's in both lists is never removed and reinserted.
@@ -22,7 +15,7 @@ With height 4 and focus 3, it only takes two rows arriving above the cursor: `ab
 12. If I follow the focus and could see it, I still can, unless the list is now empty.
 13. When my focused row is removed, the focus passes to that row's old place without selecting it. I only lose the focus if the list is now empty.
 14. A focus, a height and something to follow never change the steps, the selection or what my callbacks are asked.
-15. With a height, if I could see my focus, I still can, and the window scrolls just far enough for that. The exceptions are an empty list, something that I follow whose condition is met, and a scroll that would break rule 10.
+15. With a height, if I could see my focus, I still can whenever some window shows it and keeps rule 10, unless something that I follow decides the top. The window scrolls just far enough for that. Where no window keeps both, my rows outrank the focus, and it doesn't scroll.
 16. If the new window shows my focus without that scroll, I get that same window.
 17. If I had scrolled away from my focus, the window is never pulled back to it.
 18. If I follow something and its condition isn't met, I get the same top as if I followed nothing.

@@ -29,8 +29,9 @@ pub data Changes {
   // Without a height, the top row is found as the focus is. With one, the window keeps up with what
   // it follows, or else keeps a top row that stayed in order, or else most of the visible rows if
   // it can. Unless what it follows decided, it then scrolls just far enough to show a focus that
-  // was visible, but not if that would lose both the top row and most of the rows, which still fit.
-  // README.md has the exact rules. The height and what to follow are as they were given.
+  // was visible, along with the top row or most of the rows if those still fit. If no window shows
+  // both, it doesn't scroll. README.md has the exact rules. The height and what to follow are as
+  // they were given.
   view: View,
 }
 

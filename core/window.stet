@@ -5,7 +5,7 @@ import ./promises { is_next_top }
 import ./view { Focus, View }
 import ./window_promises {
   in_range, is_best_top, is_unscrolled_top, is_visible, is_window_top, keeps_most_in_sight,
-  never_scrolls_needlessly, shown_from, shows_most,
+  never_scrolls_needlessly, shown_from, shows_most, shows_rows,
 }
 
 part lemmas/window
@@ -18,6 +18,7 @@ pub fn new_top(view: View, new_focus: Focus, matching: Matching) -> Size {
   spec old_size = matching.destinations.size
 
   proved require view.height > 0, view.problem(matching.destinations.size) is none
+  proved require if new_focus is :row(focus) { 0 <= focus < matching.origins.size }
   claim is_window_top(kept, stayed, old_size, view, new_focus, result)
   claim never_scrolls_needlessly(kept, stayed, old_size, view, new_focus, result)
   claim if view.follow is :nothing { keeps_most_in_sight(kept, old_size, view, result) } by {
@@ -37,10 +38,12 @@ pub fn new_top(view: View, new_focus: Focus, matching: Matching) -> Size {
 
   top = top_keeping_rows(view, matching, last_top)
   proof only_one_top(kept, stayed, old_size, view, new_focus, top)
-  scrolled = scrolled_to_focus(view, new_focus, top) else return top
+  :row(focus) = new_focus else return top
+  scrolled = scrolled_to_focus(view, focus, top) else return top
+  if not loses_rows(view, matching, scrolled, last_top) { return scrolled }
 
-  // Keeping the user's rows in sight outranks showing the focus. See NOTES.md's open question.
-  if loses_rows(view, matching, scrolled, last_top) { top } else { scrolled }
+  // Where no window keeps both, the user's rows outrank the focus.
+  top_keeping_both(view, matching, focus, top, last_top) else top
 }
 
 // Keeps a top row that stayed in order, or else most of the visible rows, wherever the focus is.
@@ -60,11 +63,56 @@ fn top_keeping_rows(view: View, matching: Matching, last_top: Size) -> Size {
 }
 
 // The nearest top that shows the focus, if the focus was visible and this top would hide it.
-fn scrolled_to_focus(view: View, new_focus: Focus, top: Size) -> Size? {
-  (:row(old_row), :row(new_row)) = (view.focus, new_focus) else return none
+fn scrolled_to_focus(view: View, focus: Size, top: Size) -> Size? {
+  :row(old_row) = view.focus else return none
   if not was_visible(view, old_row) { return none }
-  if new_row < top { return new_row }
-  if new_row - top >= view.height { new_row - view.height + 1 } else { none }
+  if focus < top { return focus }
+  if focus - top >= view.height { focus - view.height + 1 } else { none }
+}
+
+// Of the tops that show the focus, and the old top row or most of the visible rows, the nearest to
+// one that hides the focus. They're all on the same side of that one.
+fn top_keeping_both(
+  view: View,
+  matching: Matching,
+  focus: Size,
+  unscrolled: Size,
+  last_top: Size,
+) -> Size? {
+  spec kept = matching.kept_rows()
+  spec old_size = matching.destinations.size
+
+  proved require view.top >= 0, view.height > 0
+  proved require last_top == max(kept.size - view.height, 0)
+  proved require not unscrolled <= focus < unscrolled + view.height
+  claim if result is some(top) {
+    top <= last_top and top <= focus < top + view.height and shows_rows(kept, old_size, view, top)
+  }
+
+  claim every other in 0..=last_top {
+    if other <= focus < other + view.height and shows_rows(kept, old_size, view, other) {
+      result is some(top) and (top - unscrolled).abs() <= (other - unscrolled).abs()
+    }
+  }
+
+  (origins, half) = (matching.origins, half_of_visible(view, matching))
+  first = max(focus - view.height + 1, 0)
+  var nearest: Size? = none, shown = still_shown(view, matching, first)
+  for top in first..min(focus, last_top) + 1 {
+    invariant if top <= last_top { shown == shown_from(kept, view, top) }
+
+    if shown > half or shows_old_top(view, matching, top) {
+      if top > unscrolled { return top }
+      nearest = top
+    }
+
+    if top < last_top {
+      if was_visible(view, origins[top].old_row()) { shown -= 1 }
+      if was_visible(view, origins[top + view.height].old_row()) { shown += 1 }
+    }
+  }
+
+  nearest
 }
 
 // This top shows neither the old top row nor most of the visible rows, though most of them would
@@ -77,11 +125,15 @@ fn loses_rows(view: View, matching: Matching, top: Size, last_top: Size) -> Bool
     finds_most(matching.kept_rows(), matching.destinations.size, view)
   }
 
-  if matching.destinations[view.top] is some(row) and 0 <= row - top < view.height { return false }
+  if shows_old_top(view, matching, top) { return false }
 
   half = half_of_visible(view, matching)
   still_shown(view, matching, top) <= half
     and top_showing_most(view, matching, last_top, more_than: half) is not none
+}
+
+fn shows_old_top(view: View, matching: Matching, top: Size) -> Bool {
+  matching.destinations[view.top] is some(row) and 0 <= row - top < view.height
 }
 
 // Visible rows that were removed count in the total.

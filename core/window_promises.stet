@@ -77,22 +77,40 @@ pub spec fn is_window_top(
 ) -> Bool {
   any unscrolled in 0..=kept.size {
     is_unscrolled_top(kept, stayed, old_size, before, new_focus, unscrolled)
-      and top == scrolled_top(kept, old_size, before, new_focus, unscrolled)
+      and is_scrolled_top(kept, old_size, before, new_focus, unscrolled, top)
   }
 }
 
-// The nearest top that shows a focus which was visible, unless the user would lose their rows.
-pub spec fn scrolled_top(
+// If a focus was visible and would be hidden, this is the nearest top that keeps both it and the
+// user's rows. Otherwise, or if there's no such top, the window doesn't scroll.
+pub spec fn is_scrolled_top(
   kept: [Int],
   old_size: Int,
   before: View,
   new_focus: Focus,
+  unscrolled: Int,
   top: Int,
-) -> Int {
-  :row(focus) = new_focus else return top
-  if is_following(before, old_size) or not shows_focus(before) { return top }
-  nearest = max(min(top, focus), focus - before.height + 1)
-  if keeps_most_in_sight(kept, old_size, before, nearest) { nearest } else { top }
+) -> Bool {
+  :row(focus) = new_focus else return top == unscrolled
+  if is_following(before, old_size)
+      or not shows_focus(before)
+      or unscrolled <= focus < unscrolled + before.height {
+    return top == unscrolled
+  }
+
+  (top == unscrolled or keeps_both(kept, old_size, before, focus, top))
+    and every other in 0..=kept.size {
+      if keeps_both(kept, old_size, before, focus, other) {
+        top != unscrolled and (top - unscrolled).abs() <= (other - unscrolled).abs()
+      }
+    }
+}
+
+// This top is in range, shows the focus and keeps the user's rows in sight.
+pub spec fn keeps_both(kept: [Int], old_size: Int, before: View, focus: Int, top: Int) -> Bool {
+  top == in_range(top, kept.size, before.height)
+    and top <= focus < top + before.height
+    and keeps_most_in_sight(kept, old_size, before, top)
 }
 
 // The view follows something, and its condition is met.
@@ -152,7 +170,12 @@ pub spec fn chooses_top(kept: [Int], old_size: Int, before: View, place: Int, to
 // shows most of them, or else the old top row.
 pub spec fn keeps_most_in_sight(kept: [Int], old_size: Int, before: View, top: Int) -> Bool {
   (every other in 0..kept.size { not shows_most(kept, old_size, before, other) })
-    or shows_most(kept, old_size, before, top)
+    or shows_rows(kept, old_size, before, top)
+}
+
+// This top shows most of the rows that were visible, or the old top row.
+pub spec fn shows_rows(kept: [Int], old_size: Int, before: View, top: Int) -> Bool {
+  shows_most(kept, old_size, before, top)
     or any j, row in kept { row == before.top and top <= j < top + before.height }
 }
 
