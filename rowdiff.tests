@@ -650,6 +650,35 @@ test "a removed row passes on its focus, but not its selection" {
   expect view_after("abcde", "", view) == View {}
 }
 
+fn focus_after(before: Str, after: Str, focus: Int) -> Focus {
+  view_after(before, after, View { focus: :row(focus) }).focus
+}
+
+test focus_after {
+  // A removed row's neighbors are still together, so the focus goes with them.
+  "abcdefgh", "aefghbd", 2   => :row(6)
+  "abcdefgh", "aefghdxyb", 2 => :row(7)
+  "abcdefgh", "abxydefgh", 2 => :row(2)
+  "abcdefgh", "afghbe", 2    => :row(5)
+  // They're parted, or one is missing, so it passes to the row's old place.
+  "abcdefgh", "adefghb", 2   => :row(1)
+  "abcdefgh", "defghb", 0    => :row(0)
+  "abcdefgh", "gabcde", 7    => :row(5)
+}
+
+test "a removed top row keeps its old place, though the focus goes with its neighbors" {
+  view = View { top: 2, focus: :row(2) }
+  expect view_after("abcdefgh", "aefghbd", view) == View { top: 1, focus: :row(6) }
+}
+
+test "a row that's removed from a reversed list leaves the focus by its neighbors" {
+  after = (rows_from(0, 500) + rows_from(501, 1000)).reversed()
+  (follow, top) = each((Follow.nothing, 490), (Follow.focus, 488))
+  view = View { top: 490, focus: :row(500), height: 20, follow }
+  expect changes_between(rows_from(0, 1000), after, view, each(Hashing.all)).view
+    == View { ..view, top, focus: :row(498) }
+}
+
 fn top_after(before: Str, after: Str, top: Int, height: Int) -> Int {
   view_after(before, after, View { top, height }).top
 }
