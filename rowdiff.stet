@@ -14,8 +14,8 @@ import ./core/steps { Step, steps_for }
 import ./core/twins
 import ./core/view { BadView, View }
 import ./core/window_promises {
-  fills_window, is_window_top, keeps_focus, keeps_focus_in_sight, keeps_most_in_sight, kept_rows,
-  never_hides_focus_needlessly, never_scrolls_needlessly,
+  fills_window, is_window_top, keeps_focus, keeps_focus_by_neighbors, keeps_focus_in_sight,
+  keeps_most_in_sight, kept_rows, never_hides_focus_needlessly, never_scrolls_needlessly,
 }
 
 pub data Changes {
@@ -68,6 +68,7 @@ export fn compare(
         view,
         result.view,
       )
+      and keeps_focus_by_neighbors(kept_rows(screen), view, result.view)
   }
 
   claim if succeeds and view.height > 0 {
@@ -165,6 +166,7 @@ export fn compare_hashed(
         view,
         result.view,
       )
+      and keeps_focus_by_neighbors(kept_rows(screen), view, result.view)
   }
 
   claim if succeeds and view.height > 0 {

@@ -337,6 +337,28 @@ test "each removed top is replaced, and any focus and selection are followed" (s
   }
 }
 
+test "a removed focus stays by its neighbors, wherever they go and whatever comes between" (
+  seed: u64,
+) {
+  var rng = random.new(seed)
+  size = 3 + rng.below(60)
+  focus = 1 + rng.below(size - 2)
+  (above, below) = (rng.below(focus), focus + 1 + rng.below(size - 1 - focus))
+
+  var together = rows_from(above, above + 1) + rows_from(size, size + rng.below(4))
+  together += rows_from(below, below + 1)
+  if rng.below(2) == 0 { together.reverse() }
+
+  var others = rows_from(0, above) + rows_from(below + 1, size)
+  if rng.below(2) == 0 { rng.shuffle(edit others) }
+  at = rng.below(others.size + 1)
+  after = others[..at] + together + others[at..]
+  for hashing in Hashing.all {
+    view = changes_between(rows_from(0, size), after, View { focus: :row(focus) }, hashing).view
+    expect view.focus is :row(row) and at <= row < at + together.size
+  }
+}
+
 test "a view that's outside the old list is refused" {
   (before, after) = (rows_of("ab"), rows_of("abc"))
   expect changes_between(before, after, View { selection: [2] }) fails :selection_outside(2)

@@ -4,8 +4,8 @@ import ./matching { Matching }
 import ./promises { is_next_top, skips_no_row }
 import ./window
 import ./window_promises {
-  fills_window, is_window_top, keeps_focus, keeps_focus_in_sight, keeps_most_in_sight,
-  never_hides_focus_needlessly, never_scrolls_needlessly,
+  fills_window, is_window_top, keeps_focus, keeps_focus_by_neighbors, keeps_focus_in_sight,
+  keeps_most_in_sight, never_hides_focus_needlessly, never_scrolls_needlessly,
 }
 
 // The user's place in a list.
@@ -90,6 +90,7 @@ pub fn View.followed(self, matching: Matching) -> View {
   claim 0 <= result.top < max(matching.origins.size, 1)
   claim result.height == @height and result.follow == @follow
   claim keeps_focus(matching.kept_rows(), matching.stayed_rows(), self, result)
+  claim keeps_focus_by_neighbors(matching.kept_rows(), self, result)
   claim if @height > 0 {
     is_window_top(
       matching.kept_rows(),

@@ -25,6 +25,29 @@ pub spec fn keeps_focus(kept: [Int], stayed: [Int], before: View, after: View) -
     }
 }
 
+// An old row was removed. The nearest kept row above it is now at `first`, the nearest below it is
+// at `second`, and no other kept row lies between the two.
+pub spec fn neighbors_are_together(kept: [Int], row: Int, first: Int, second: Int) -> Bool {
+  0 <= first < kept.size
+    and 0 <= second < kept.size
+    and 0 <= kept[first] < row < kept[second]
+    and (every other in kept { not kept[first] < other < kept[second] })
+    and every j in min(first, second) + 1..max(first, second) { kept[j] < 0 }
+}
+
+// Whatever the rule is, if the focused row is removed and its neighbors are still together, the
+// focus is between them or on one of them.
+pub spec fn keeps_focus_by_neighbors(kept: [Int], before: View, after: View) -> Bool {
+  :row(old_focus) = before.focus else return true
+  every first in 0..kept.size {
+    every second in 0..kept.size {
+      if neighbors_are_together(kept, old_focus, first, second) {
+        after.focus is :row(focus) and min(first, second) <= focus <= max(first, second)
+      }
+    }
+  }
+}
+
 // The window has no empty line while rows are hidden above it.
 pub spec fn fills_window(view: View, size: Int) -> Bool {
   view.top == 0 or view.top + view.height <= size
