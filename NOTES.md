@@ -13,7 +13,7 @@
 10. With a height and nothing to follow, if more than half of the rows that I could see still fit in one window, I still see my top row or more than half of them.
 11. With a height, my window is never partly empty while rows are hidden above it.
 12. If I follow the focus and could see it, I still can, unless the list is now empty.
-13. When my focused row is removed, the focus passes to that row's old place without selecting it. I only lose the focus if the list is now empty.
+13. When my focused row is removed and its two neighbors are still together, the focus is between them or on one of them. Otherwise it passes to that row's old place. It selects nothing, and I only lose the focus if the list is now empty.
 14. A focus, a height and something to follow never change the steps, the selection or what my callbacks are asked.
 15. With a height, if I could see my focus, I still can whenever some window shows it and keeps rule 10, unless something that I follow decides the top. The window scrolls just far enough for that. Where no window keeps both, my rows outrank the focus, and it doesn't scroll.
 16. If the new window shows my focus without that scroll, I get that same window.

@@ -22,16 +22,18 @@ pub data Changes {
   // Apply these in order: removals, then moves, then insertions, then refreshes.
   steps: List<Step>,
   // The user's place in the new list. Rows that were removed have left the selection. The focus
-  // stays on its row, or if that was removed, passes to its old place: the row that now follows the
-  // nearest one above it that stayed in order. That's the first row if there's no such row, and the
-  // last if none follows it. An empty list has no focus.
+  // stays on its row. If that was removed, and the nearest kept rows above and below it still have
+  // no kept row between them, the focus is one row from the first toward the second. Otherwise it
+  // passes to its old place: the row that now follows the nearest one above it that stayed in
+  // order. That's the first row if there's no such row, and the last if none follows it. An empty
+  // list has no focus.
   //
-  // Without a height, the top row is found as the focus is. With one, the window keeps up with what
-  // it follows, or else keeps a top row that stayed in order, or else most of the visible rows if
-  // it can. Unless what it follows decided, it then scrolls just far enough to show a focus that
-  // was visible, along with the top row or most of the rows if those still fit. If no window shows
-  // both, it doesn't scroll. README.md has the exact rules. The height and what to follow are as
-  // they were given.
+  // Without a height, the top stays on its row, or passes to its old place. With one, the window
+  // keeps up with what it follows, or else keeps a top row that stayed in order, or else most of
+  // the visible rows if it can. Unless what it follows decided, it then scrolls just far enough to
+  // show a focus that was visible, along with the top row or most of the rows if those still fit.
+  // If no window shows both, it doesn't scroll. README.md has the exact rules. The height and what
+  // to follow are as they were given.
   view: View,
 }
 

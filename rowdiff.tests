@@ -150,7 +150,16 @@ fn top_on(screen: [Widget], old_top: Int) -> Int {
 fn focus_on(screen: [Widget], old_focus: Focus) -> Focus {
   :row(row) = old_focus else return :nowhere
   if screen.is_empty() { return :nowhere }
-  :row(index_on(screen, row) else old_place_on(screen, row))
+  :row(index_on(screen, row) else between_neighbors_on(screen, row) else old_place_on(screen, row))
+}
+
+// One row from the nearest kept row above this one toward the nearest below, if no other kept row
+// lies between them.
+fn between_neighbors_on(screen: [Widget], row: Int) -> Int? {
+  kept = screen.filter_map(widget => widget.old_row)
+  (above, below) = (try kept.filter(i => i < row).max(), try kept.filter(i => i > row).min())
+  gap = (try kept.find(below)) - (try kept.find(above))
+  if gap.abs() == 1 { (try index_on(screen, above)) + gap } else { none }
 }
 
 // The old rows that were in the window.

@@ -4,6 +4,7 @@ import ./ask { SameRow }
 import ./promises { is_next_top, skips_no_row }
 import ./region { Point }
 import ./search { Run, are_in_order, rows_in }
+import ./window_promises { has_neighbors_together, is_between_neighbors }
 
 part lemmas/matching
 
@@ -49,6 +50,23 @@ pub fn Matching.old_place(self, old_row: Size) -> Size {
   }
 
   0
+}
+
+// The new row that's one from a removed row's upper neighbor toward its lower one, if no kept row
+// has come between them. Its neighbors are the nearest rows that were kept, even if they moved.
+pub fn Matching.between_neighbors(self, old_row: Size) -> Size? {
+  proved require old_row < @destinations.size and @destinations[old_row] is none
+  claim (result is not none) == has_neighbors_together(@kept_rows(), old_row)
+  claim if result is some(place) {
+    place < @origins.size and is_between_neighbors(@kept_rows(), old_row, place)
+  }
+
+  above = @destinations[..old_row].last_where(row => row is not none)
+  below = @destinations[old_row..].first_where(row => row is not none)
+  (some(some(first)), some(some(second))) = (above, below) else return none
+  between = @origins[min(first, second) + 1..max(first, second)]
+  if between.any(origin => origin is not :inserted) { return none }
+  if first < second { first + 1 } else { first - 1 }
 }
 
 // For each new row, its old index, or -1 if it was inserted.

@@ -127,13 +127,13 @@ pub fn View.followed(self, matching: Matching) -> View {
   }
 
   focus: Focus = if @focus is :row(row) and not matching.origins.is_empty() {
-    :row(row_or_place(row, matching))
+    :row(new_focus(row, matching))
   } else {
     :nowhere
   }
 
   top = if @height == 0 {
-    row_or_place(@top, matching)
+    top_without_height(@top, matching)
   } else {
     window.new_top(self, focus, matching)
   }
@@ -141,8 +141,14 @@ pub fn View.followed(self, matching: Matching) -> View {
   View { selection, top, focus, height: @height, follow: @follow }
 }
 
-// Where an old row is now, or its old place if it was removed.
-fn row_or_place(row: Size, matching: Matching) -> Size {
+// Where the focused row is now, or the row that takes over if it was removed.
+fn new_focus(row: Size, matching: Matching) -> Size {
+  if matching.destinations[row] is some(new_row) { return new_row }
+  matching.between_neighbors(row) else matching.old_place(row)
+}
+
+// Where the old top row is now, or its old place if it was removed.
+fn top_without_height(row: Size, matching: Matching) -> Size {
   if matching.destinations.is_empty() { return 0 }
   matching.destinations[row] else matching.old_place(row)
 }

@@ -13,16 +13,36 @@ pub spec fn kept_rows(cells: [Cell]) -> List<Int> {
 
 pub spec fn is_visible(view: View, row: Int) -> Bool { view.top <= row < view.top + view.height }
 
-// The focus is on its row, or in its old place if that was removed. Only an empty list loses it.
+// The focus is on its row. If that was removed, it's between that row's neighbors if they're still
+// together, and otherwise in its old place. Only an empty list loses it.
 pub spec fn keeps_focus(kept: [Int], stayed: [Int], before: View, after: View) -> Bool {
   :row(old_focus) = before.focus else return after.focus is :nowhere
   :row(focus) = after.focus else return kept.size == 0
   0 <= focus < kept.size
     and if kept.has(old_focus) {
       kept[focus] == old_focus
+    } else if has_neighbors_together(kept, old_focus) {
+      is_between_neighbors(kept, old_focus, focus)
     } else {
       is_next_top(stayed, old_focus, focus)
     }
+}
+
+pub spec fn has_neighbors_together(kept: [Int], row: Int) -> Bool {
+  any first in 0..kept.size {
+    any second in 0..kept.size { neighbors_are_together(kept, row, first, second) }
+  }
+}
+
+// This place is one row from the first of a removed row's neighbors toward the second.
+pub spec fn is_between_neighbors(kept: [Int], row: Int, place: Int) -> Bool {
+  every first in 0..kept.size {
+    every second in 0..kept.size {
+      if neighbors_are_together(kept, row, first, second) {
+        place == if first < second { first + 1 } else { first - 1 }
+      }
+    }
+  }
 }
 
 // An old row was removed. The nearest kept row above it is now at `first`, the nearest below it is
