@@ -533,8 +533,13 @@ test "if no row is left in or below a removed top's place, the last row is the n
 
 // Fails as soon as `same_row` has had more than a few questions for each row. Unlike a time, that
 // count is the same on every machine.
-fn quick_steps_between(before: [Row], after: [Row], hashing: Hashing) -> List<Step> {
-  var questions_left = 4 * (before.size + after.size)
+fn quick_steps_between(
+  before: [Row],
+  after: [Row],
+  hashing: Hashing,
+  questions_per_row: Size = 4,
+) -> List<Step> {
+  var questions_left = questions_per_row * (before.size + after.size)
   changes = compare_hashed(
     before.size,
     after.size,
@@ -597,6 +602,39 @@ test "only taking rows out, or only adding them, is quick, whatever their conten
       steps = quick_steps_between(before, after, hashing)
       expect apply(steps, before, after).map(widget => widget.row) == after
     }
+  }
+}
+
+// How many rows a quick change removes, moves and inserts, if a few rows can't stay in order.
+fn quick_counts_between(before: [Row], after: [Row], hashing: Hashing) -> (Int, Int, Int) {
+  steps = quick_steps_between(before, after, hashing, questions_per_row: 25)
+  (
+    steps.filter(step => step is :remove(_)).sum(count_of),
+    steps.filter(step => step is :move(_)).sum(count_of),
+    steps.filter(step => step is :insert(_)).sum(count_of),
+  )
+}
+
+test "filtering 100,000 rows is quick even if a few arrive or one moves, and so is going back" {
+  set_time_limit(120s)
+  (hashing, has_separators) = (each(Hashing.no_hash, :perfect), each(true, false))
+  all = List.filled_by(100_000, i => {
+    Row { id: if has_separators and i % 10 == 0 { 0 } else { i }, contents: 0 }
+  })
+
+  kept = List.filled_by(50_000, j => all[2 * j])
+  var with_ten = List<Row>()
+  for k in 0..10 {
+    with_ten += kept[5000 * k..5000 * (k + 1)] + rows_from(100_000 + k, 100_001 + k)
+  }
+
+  for (shown, moved, added) in [
+    (kept + rows_from(100_000, 100_001), 0, 1),
+    (with_ten, 0, 10),
+    (kept[49_999..] + kept[..49_999], 1, 0),
+  ] {
+    expect quick_counts_between(all, shown, hashing) == (50_000, moved, added)
+    expect quick_counts_between(shown, all, hashing) == (added, moved, 50_000)
   }
 }
 

@@ -70,9 +70,23 @@ static void filtered_sections(Lists *lists) {
   filtered(lists);
 }
 
+static void undo(Lists *lists) {
+  *lists = (Lists){lists->new, lists->old, lists->new_size, lists->size, 0};
+}
+
 static void filter_cleared(Lists *lists) {
   filtered_sections(lists);
-  *lists = (Lists){lists->new, lists->old, lists->new_size, lists->size, 0};
+  undo(lists);
+}
+
+static void filtered_ten_new(Lists *lists) {
+  filtered_sections(lists);
+  for (int k = 0; k < 10; k++) lists->new[k * lists->new_size / 10] = k + 1;
+}
+
+static void cleared_ten_gone(Lists *lists) {
+  filtered_ten_new(lists);
+  undo(lists);
 }
 
 // Returns whether the comparison asked few enough questions to be called quick.
@@ -122,6 +136,8 @@ int main(int argc, char **argv) {
     is_quick &= measure("filtered", filtered, size, with_hashes);
     is_quick &= measure("filtered sections", filtered_sections, size, with_hashes);
     is_quick &= measure("filter cleared", filter_cleared, size, with_hashes);
+    is_quick &= measure("filtered, ten new", filtered_ten_new, size, with_hashes);
+    is_quick &= measure("cleared, ten gone", cleared_ten_gone, size, with_hashes);
   }
 
   if (!is_quick) fputs("A comparison asked too many questions.\n", stderr);
