@@ -638,6 +638,44 @@ test "filtering 100,000 rows is quick even if a few arrive or one moves, and so 
   }
 }
 
+// Up to `most` times, adds a new row or a copy of an old one, or moves a row.
+fn with_strays(edit rng: random.Rng, shown: [Row], all: [Row], most: Size) -> List<Row> {
+  var rows = copy shown
+  for k in 0..rng.below(most + 1) {
+    stray = match rng.below(3) {
+      0 if not rows.is_empty() => rows.remove(rng.below(rows.size))
+      1 if not all.is_empty() => all[rng.below(all.size)]
+      else => Row { id: 1_000_000 + k, contents: 0 }
+    }
+
+    rows.insert([0, rows.size, rng.below(rows.size + 1)][rng.below(3)], stray)
+  }
+
+  rows
+}
+
+test "any change is quick if all but ten rows of the shorter list can stay in order" (seed: u64) {
+  var rng = random.new(seed)
+  (all, kept) = drawn_filtering(edit rng, 2000)
+  shown = with_strays(edit rng, kept, all, 10)
+  for hashing in Hashing.all {
+    for (before, after) in [(all, shown), (shown, all)] {
+      steps = quick_steps_between(before, after, hashing, questions_per_row: 25)
+      screen = apply(steps, before, after)
+      expect screen.map(widget => widget.row) == after
+      expect screen.count(widget => widget.stayed()) >= shown.size - 10
+    }
+  }
+}
+
+test "the rules hold for a filtered list, with fewer such rows than ten or more" (seed: u64) {
+  var rng = random.new(seed)
+  (all, kept) = drawn_filtering(edit rng, 100)
+  shown = with_strays(edit rng, kept, all, 20)
+  expect_rules(all, shown)
+  expect_rules(shown, all)
+}
+
 test "deleting a row doesn't pass its selection to its twin" {
   (before, after, steps) = ("a1 a2 b", "a2 b", [remove(0, 1)])
   expect_changes(before, after, View { selection: [0] }, steps, View {})
