@@ -19,6 +19,7 @@
 16. If the new window shows my focus without that scroll, I get that same window.
 17. If I had scrolled away from my focus, the window is never pulled back to it.
 18. If I follow something and its condition isn't met, I get the same top as if I followed nothing.
+19. If, going by identity, all but at most ten rows of the shorter list can stay in order, the time grows roughly in proportion to the lists' length, however many duplicates there are.
 
 ## Other rules
 - The new selection keeps the order of the one that was given.

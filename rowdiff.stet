@@ -137,7 +137,8 @@ export fn compare(
 
 // Follows the same rules as `compare`, and is much faster if many rows of a long list have changed,
 // unless thousands of rows share an identity. Where several choices move equally few rows, the two
-// may choose differently. A change that only takes rows out, or only adds them, is quick with both.
+// may choose differently. Both are quick if all but at most ten rows of the shorter list can stay
+// in order, as when a filter is set or cleared.
 //
 // `old_hash` and `new_hash` give a hash of a row's identity, such as its id. Rows with the same
 // identity need the same hash, or they may be removed and reinserted. Other rows may share one too,

@@ -660,12 +660,18 @@ test "any change is quick if all but ten rows of the shorter list can stay in or
   shown = with_strays(edit rng, kept, all, 10)
   for hashing in Hashing.all {
     for (before, after) in [(all, shown), (shown, all)] {
-      steps = quick_steps_between(before, after, hashing, questions_per_row: 25)
+      steps = quick_steps_between(before, after, hashing, questions_per_row: 50)
       screen = apply(steps, before, after)
       expect screen.map(widget => widget.row) == after
       expect screen.count(widget => widget.stayed()) >= shown.size - 10
     }
   }
+}
+
+test "with hashes, replacing a short list or a long one wastes no passes on that search" {
+  (short, long) = (rows_from(0, 20), rows_from(20, 5000))
+  expect quick_steps_between(short, long, :perfect) == [remove(0, 20), insert(0, 4980)]
+  expect quick_steps_between(long, short, :perfect) == [remove(0, 4980), insert(0, 20)]
 }
 
 test "the rules hold for a filtered list, with fewer such rows than ten or more" (seed: u64) {

@@ -145,6 +145,11 @@ pub fn HashIndex.pairs(self, region: Region) -> i128 {
   total
 }
 
+// Counts the rows of a region that can stay in order, which asks about each of those pairs once.
+pub fn HashIndex.most_kept(self, region: Region, same_row: SameRow) -> Size {
+  @needed_from(region, :top, region.new_size(), same_row).size - 1
+}
+
 // Splits a region between the halves of its new rows. Its first rows and last rows must differ.
 pub fn HashIndex.split(self, region: Region, same_row: SameRow) -> Split {
   claim if @lists_all_pairs(region, same_row) { loses_nothing(result, region, same_row) }

@@ -8,7 +8,7 @@ import ./longest {
 }
 import ./region { End, Point, Region, Split }
 
-part lemmas/myers
+part band, lemmas/band, lemmas/myers
 
 // The furthest that paths from one end of a region get with a given number of edits.
 type Frontier {

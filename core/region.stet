@@ -27,6 +27,10 @@ pub fn Region.whole(old_size: Size, new_size: Size) -> Region {
 pub fn Region.old_size(self) -> Size { @to.old_row - @from.old_row }
 pub fn Region.new_size(self) -> Size { @to.new_row - @from.new_row }
 pub fn Region.shorter_size(self) -> Size { min(@old_size(), @new_size()) }
+pub fn Region.is_old_shorter(self) -> Bool { @old_size() < @new_size() }
+
+// How many more rows the longer stretch has.
+pub fn Region.spare_rows(self) -> Size { (@old_size() - @new_size()).abs() }
 
 pub spec fn Region.has(self, old_row: Int, new_row: Int) -> Bool {
   @from.old_row <= old_row < @to.old_row and @from.new_row <= new_row < @to.new_row

@@ -6,7 +6,7 @@ import ./longest {
   between, can_keep_shorter, grows, is_next_pair, longest, loses_nothing, pairs_add_up,
   places_can_stay,
 }
-import ./myers
+import ./myers { Band, edit_loses_nothing }
 import ./promises { hashes_agree, holds_shorter }
 import ./region { Point, Region, Split }
 
@@ -62,8 +62,12 @@ pub fn rows_in_order(
   var runs = List<Run>(), index = HashIndex.empty()
   add_run(edit runs, whole.from, inner.from)
 
-  // Myers' algorithm is slow on a filtered list, and hashes don't help among duplicates.
-  if not keep_shorter(edit runs, inner, same_row) {
+  // Myers' algorithm is slow on a filtered list, even with a few other changes, and hashes don't
+  // help among duplicates.
+  is_done = keep_shorter(edit runs, inner, same_row)
+    or (suits_band(inner, edit index, old_hash, new_hash, same_row)
+      and keep_most_of_shorter(edit runs, inner, same_row))
+  if not is_done {
     collect(edit runs, inner, edit index, old_hash, new_hash, same_row)
   }
 
@@ -106,66 +110,126 @@ fn keep_shorter(edit runs: List<Run>, region: Region, same_row: SameRow) -> Bool
     every run in runs { run.matches(same_row) }
   }
 
-  var scan = Scan { runs, rest: region }
-  if not scan.finish(same_row) { return false }
+  keep_along(edit runs, Band.empty(region), region.shorter_size(), same_row)
+}
+
+// How many rows of the shorter list may be out of order or missing from the longer one, in a change
+// that's sure to be quick.
+const most_strays = 10
+
+// Whether to search a band, which passes over the spare rows once for each stray that it allows.
+// That's all wasted on a change that has more strays. This only affects the speed.
+fn suits_band(
+  region: Region,
+  edit index: HashIndex,
+  old_hash: fn(Size) -> u64,
+  new_hash: fn(Size) -> u64,
+  same_row: SameRow,
+) -> Bool {
+  claim if (old index).is_complete(old_hash, new_hash) { index.is_complete(old_hash, new_hash) }
+
+  // If either is this small, a few strays leave Myers' algorithm only a few paths to follow.
+  if min(region.spare_rows(), region.shorter_size()) <= most_strays { return false }
+
+  band_cost = most_strays * region.spare_rows()
+  if band_cost <= region.shorter_size() { return true }
+
+  // A change this large would need the index anyway, and that may count the strays more cheaply.
+  index = HashIndex(region, old_hash, new_hash)
+  index_cost * index.pairs(region) > band_cost
+    or region.shorter_size() - index.most_kept(region, same_row) <= most_strays
+}
+
+// Adds the runs of a region, if all but a few rows of its shorter stretch can stay in order.
+// Otherwise it adds nothing and returns false.
+fn keep_most_of_shorter(edit runs: List<Run>, region: Region, same_row: SameRow) -> Bool {
+  spec most_kept = between(region.from, region.to, same_row)
+
+  claim if most_kept >= region.shorter_size() - most_strays { result }
+  claim if result { rows_in(runs) == rows_in(old runs) + most_kept }
+  claim if not result { runs == old runs }
+  claim if are_in_order(old runs, region.from) { are_in_order(runs, region.to) }
+  claim if every run in old runs { run.matches(same_row) } {
+    every run in runs { run.matches(same_row) }
+  }
+
+  var band = Band.empty(region)
+  rows = band.search(most_strays, same_row) else return false
+  keep_along(edit runs, band, rows, same_row)
+}
+
+// Adds runs that keep this many rows of a band's region, in one pass down both stretches. If it
+// finds no way to, it adds nothing and returns false.
+fn keep_along(edit runs: List<Run>, band: Band, rows: Size, same_row: SameRow) -> Bool {
+  proved require band.covers(band.region, rows)
+  claim if band.leads_through(band.region, rows, same_row) { result }
+  claim if result { rows_in(runs) == rows_in(old runs) + rows }
+  claim if not result { runs == old runs }
+  claim if are_in_order(old runs, band.region.from) { are_in_order(runs, band.region.to) }
+  claim if every run in old runs { run.matches(same_row) } {
+    every run in runs { run.matches(same_row) }
+  }
+
+  var scan = Scan { runs, rest: band.region, to_keep: rows }
+  if not scan.finish(band, same_row) { return false }
   runs = scan.runs
   true
 }
 
-// The runs that a pass down both lists has found, and the rows that it has yet to reach.
-type Scan { runs: List<Run>, rest: Region }
+// The runs that a pass down both lists has found, the rows that it has yet to reach, and how many
+// of those it has to keep.
+type Scan { runs: List<Run>, rest: Region, to_keep: Size }
 
-spec fn Scan.most_kept(self) -> Int { rows_in(@runs) + @rest.shorter_size() }
+spec fn Scan.most_kept(self) -> Int { rows_in(@runs) + @to_keep }
 
-fn Scan.finish(edit self, same_row: SameRow) -> Bool {
+spec fn Scan.is_inside(self, band: Band) -> Bool { band.covers(@rest, @to_keep) }
+
+spec fn Scan.can_finish(self, band: Band, same_row: SameRow) -> Bool {
+  band.leads_through(@rest, @to_keep, same_row)
+}
+
+fn Scan.finish(edit self, band: Band, same_row: SameRow) -> Bool {
+  proved require @is_inside(band)
+
   // The prover infers the loop's invariants from these claims (see AGENTS.md).
-  claim if can_keep_shorter(old @rest, same_row) { result and can_keep_shorter(@rest, same_row) }
-  claim @most_kept() == (old self).most_kept() and @rest.to == old @rest.to
-  claim if result { @rest.shorter_size() == 0 }
+  claim if (old self).can_finish(band, same_row) { result and @can_finish(band, same_row) }
+  claim @most_kept() == (old self).most_kept() and @is_inside(band)
+  claim if result { @to_keep == 0 }
   claim if are_in_order(old @runs, old @rest.from) { are_in_order(@runs, @rest.from) }
   claim if every run in old @runs { run.matches(same_row) } {
     every run in @runs { run.matches(same_row) }
   }
 
-  while @rest.shorter_size() > 0 {
-    if not @advance(same_row) { return false }
+  while @to_keep > 0 {
+    if not @advance(band, same_row) { return false }
   }
 
   true
 }
 
-// Keeps the rows that match, and then passes over a row of the longer stretch. Returns false if
-// neither has a row to spare.
-fn Scan.advance(edit self, same_row: SameRow) -> Bool {
-  claim if can_keep_shorter(old @rest, same_row) {
-    result and can_keep_shorter(@rest, same_row)
-  } by {
-    start = old @rest
-    kept = start.shorter_size() - @rest.shorter_size()
-    if @rest.shorter_size() > 0 {
-      grows(start, :bottom, start.old_size() - kept - 1, start.new_size() - kept - 1, same_row)
-    }
+// Keeps the rows that match, and then passes over the row that the band chooses. Returns false if
+// there's none to spare.
+fn Scan.advance(edit self, band: Band, same_row: SameRow) -> Bool {
+  proved require @is_inside(band)
+  claim if (old self).can_finish(band, same_row) { result and @can_finish(band, same_row) } by {
+    after_head = Region { ..@rest, from: (old @rest).from.down(old @to_keep - @to_keep) }
+    if @to_keep > 0 { edit_loses_nothing(band, after_head, @to_keep, same_row) }
   }
 
-  claim @most_kept() == (old self).most_kept() and @rest.to == old @rest.to
+  claim @most_kept() == (old self).most_kept() and @is_inside(band)
   claim if are_in_order(old @runs, old @rest.from) { are_in_order(@runs, @rest.from) }
   claim if every run in old @runs { run.matches(same_row) } {
     every run in @runs { run.matches(same_row) }
   }
 
-  next = @rest.from.down(common_head(@rest, same_row))
+  kept = min(common_head(@rest, same_row), @to_keep)
+  next = @rest.from.down(kept)
   add_run(edit @runs, @rest.from, next)
   @rest.from = next
+  @to_keep -= kept
 
-  if @rest.shorter_size() == 0 { return true }
-  if @rest.old_size() > @rest.new_size() {
-    @rest.from.old_row += 1
-  } else if @rest.new_size() > @rest.old_size() {
-    @rest.from.new_row += 1
-  } else {
-    return false
-  }
-
+  if @to_keep == 0 { return true }
+  @rest.from = band.past_edit(@rest, @to_keep) else return false
   true
 }
 

@@ -97,15 +97,15 @@ spec fn follows(
 ) -> Bool {
   removed >= 0
     and inserted >= 0
-    and removed + inserted > 0
     and room_for(region, removed, inserted) >= 0
+    and (removed + inserted > 0 or before_removal == 0)
     and (if removed == 0 {
-      before_removal == 0
+      0 <= before_removal <= before_insertion
     } else {
       keeps_most(region, end, removed - 1, inserted, before_removal, same_row)
     })
     and (if inserted == 0 {
-      before_insertion == before_removal
+      0 <= before_insertion <= before_removal
     } else {
       keeps_most(region, end, removed, inserted - 1, before_insertion, same_row)
     })
