@@ -48,12 +48,18 @@ readme_example() {
 }
 
 readme_example 1 > dist/readme_plain.c
+compile_checked dist/readme_plain.c
+dist/readme_plain > dist/readme_plain.txt
+echo "4 steps, top row 3" | diff - dist/readme_plain.txt
+
 { readme_example 1 | sed '/^int main/,$d'; readme_example 2; } > dist/readme_try.c
-for example in readme_plain readme_try; do
-  compile_checked "dist/$example.c"
-  "dist/$example" > "dist/$example.txt"
-  echo "4 steps, top row 3" | diff - "dist/$example.txt"
-done
+compile_checked dist/readme_try.c
+dist/readme_try > dist/readme_try.txt
+diff - dist/readme_try.txt <<'END'
+4 steps, top row 3
+4 steps, top row 3
+4 steps, top row 3
+END
 
 { readme_example 1 | sed '/^int main/,$d'; readme_example 3; } > dist/readme_window.c
 compile_checked dist/readme_window.c
