@@ -42,7 +42,7 @@ refresh 1 at 0
     [x] Photos
 END
 
-# Callers copy README.md's examples, so those are run too. The later ones are just another `main`.
+# Callers copy README.md's examples, so those are run too. Later ones replace the first's `main`.
 readme_example() {
   awk -v wanted="$1" '/^```/ { shown = /^```c$/ && ++seen == wanted; next } shown' README.md
 }

@@ -247,6 +247,54 @@ static void test_a_call_that_stops_can_be_survived(void) {
   CHECK(try_compare(&small, &(Lists){.old.size = MAX_ROWS}) == rowdiff_OUT_OF_MEMORY);
 }
 
+static bool is_same_step(rowdiff_Step a, rowdiff_Step b) {
+  if (a.kind != b.kind) return false;
+  switch (a.kind) {
+  case rowdiff_Step_remove: return a.remove.at == b.remove.at && a.remove.count == b.remove.count;
+  case rowdiff_Step_insert: return a.insert.at == b.insert.at && a.insert.count == b.insert.count;
+  case rowdiff_Step_refresh:
+    return a.refresh.at == b.refresh.at && a.refresh.count == b.refresh.count;
+  default:
+    return a.move.from == b.move.from && a.move.to == b.move.to && a.move.count == b.move.count;
+  }
+}
+
+static void check_a_call_with(rowdiff_Heap *heap, Lists *lists, rowdiff_StepList expected) {
+  rowdiff_View view = {0};
+  rowdiff_ChangesOrBadView result;
+  CHECK(rowdiff_TRY(heap, result = compare(lists, &view)) == rowdiff_RETURNED);
+  CHECK(result.kind == rowdiff_ChangesOrBadView_ok && result.ok.steps.size == expected.size);
+  for (size_t i = 0; i < expected.size; i++)
+    CHECK(is_same_step(result.ok.steps.data[i], expected.data[i]));
+}
+
+static void free_and_zero(rowdiff_Heap *heap) {
+  rowdiff_free_heap(heap);
+  *heap = (rowdiff_Heap){0};
+}
+
+static void test_one_heap_serves_every_call_if_it_is_zeroed(void) {
+  Lists lists = {random_list(100), random_list(100)};
+  rowdiff_ChangesOrBadView plain = compare(&lists, &(rowdiff_View){0});
+  CHECK(plain.kind == rowdiff_ChangesOrBadView_ok && plain.ok.steps.size > 0);
+
+  rowdiff_Heap heap = {0};
+  for (int call = 0; call < 3; call++) {
+    check_a_call_with(&heap, &lists, plain.ok.steps);
+    free_and_zero(&heap);
+  }
+
+  // That also holds after a call that stopped.
+  CHECK(try_compare(&heap, &(Lists){.old.size = -1}) == rowdiff_PANICKED);
+  free_and_zero(&heap);
+  check_a_call_with(&heap, &lists, plain.ok.steps);
+
+  // This is what README.md warns of.
+  rowdiff_free_heap(&heap);
+  CHECK(try_compare(&heap, &lists) == rowdiff_HEAP_LOST);
+  rowdiff_drop_Changes(&plain.ok);
+}
+
 // It takes six questions to get as far as Myers' algorithm, which then hears the opposite.
 static bool six_noes_then_yes(void *questions, int64_t old_row, int64_t new_row) {
   (void)old_row, (void)new_row;
@@ -296,6 +344,7 @@ int main(void) {
   test_a_window_of_any_height_finds_its_rows_among_a_million();
   test_a_window_of_any_height_scrolls_to_its_focus_among_a_million();
   test_a_call_that_stops_can_be_survived();
+  test_one_heap_serves_every_call_if_it_is_zeroed();
   test_a_callback_that_contradicts_itself_is_named();
   test_a_fickle_callback_is_only_asked_about_real_rows();
   puts("The C tests passed.");
