@@ -708,6 +708,13 @@ test "and even if contents change too" {
   expect_changes("x q s r s t", "x s t1", View { top: 4 }, steps, View { top: 1 })
 }
 
+test "a log's first line moves to its end if the same message arrives, but not if lines have ids" {
+  view = View { selection: [0], top: 0 }
+  moved = [move(0, 2, 1), refresh(2, 1)]
+  expect_changes("a1 b c", "b c a2", view, moved, View { selection: [2], top: 2 })
+  expect_changes("a1 b c", "b c d", view, [remove(0, 1), insert(2, 1)], View { top: 0 })
+}
+
 // Going from `all` to `shown`, which is some of its rows, only removes, and going back only
 // inserts.
 fn expect_twins_told_apart(all: [Row], shown: [Row]) {
