@@ -99,7 +99,8 @@ pub fn Band.past_edit(self, rest: Region, rows: Size) -> Point? {
   is_stray = strays > 0 and @kept[strays - 1][skips] >= rows
   if not is_stray and skips == 0 { return none }
 
-  if is_stray == is_old_shorter {
+  is_removal = if is_old_shorter { is_stray } else { not is_stray }
+  if is_removal {
     Point { ..rest.from, old_row: rest.from.old_row + 1 }
   } else {
     Point { ..rest.from, new_row: rest.from.new_row + 1 }

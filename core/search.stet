@@ -3,8 +3,7 @@
 import ./ask { SameRow }
 import ./hash_index { HashIndex }
 import ./longest {
-  between, can_keep_shorter, grows, is_next_pair, longest, loses_nothing, pairs_add_up,
-  places_can_stay,
+  between, can_keep_shorter, is_next_pair, longest, loses_nothing, pairs_add_up, places_can_stay,
 }
 import ./myers { Band, edit_loses_nothing }
 import ./promises { hashes_agree, holds_shorter }
@@ -222,6 +221,7 @@ fn Scan.advance(edit self, band: Band, same_row: SameRow) -> Bool {
     every run in @runs { run.matches(same_row) }
   }
 
+  // No more rows match than are left to keep, unless the callback has changed its answers.
   kept = min(common_head(@rest, same_row), @to_keep)
   next = @rest.from.down(kept)
   add_run(edit @runs, @rest.from, next)
