@@ -1,18 +1,46 @@
 import random
-import ./core/model { all_words, most_in_order, rows_in_both }
+import ./core/model { most_in_order, rows_in_both }
 import ./core/steps { insert, move, refresh, remove }
 import ./core/view { Focus, Follow }
 
 data Row { id: Int, contents: Int }
 
-// Each letter is a row, and a capital is the same row with other contents.
-fn rows_of(word: Str) -> List<Row> {
-  word.bytes.map(letter => Row { id: letter.lower_ascii(), contents: letter })
+// Each letter is a row's identity, and a digit after it is its contents. Spaces are ignored.
+fn rows_of(letters: Str) -> List<Row> {
+  var rows = List<Row>()
+  for byte in letters.bytes {
+    if byte.to_digit(10) is some(digit) {
+      rows[rows.size - 1].contents = digit
+    } else if byte != ' ' {
+      rows.push(Row { id: byte, contents: 0 })
+    }
+  }
+
+  rows
 }
 
-// In "a1 a2 b", each letter is a row's identity, and a digit after it is its contents.
-fn rows_named(names: Str) -> List<Row> {
-  names.words().map(name => Row { id: name[0], contents: name[1..].to_int() else 0 })
+// Every list of up to `longest` rows, each of which is one of these.
+fn all_lists(choices: Str, longest: Size) -> List<List<Row>> {
+  var lists: List<List<Row>> = [[]], at = 0
+  while at < lists.size and lists[at].size < longest {
+    for row in rows_of(choices) { lists.push(lists[at] + [row]) }
+    at += 1
+  }
+
+  lists
+}
+
+// Those that have no row twice.
+fn all_orders(choices: Str, longest: Size) -> List<List<Row>> {
+  all_lists(choices, longest).filter(rows => Set.of(rows.map(row => row.id)).size == rows.size)
+}
+
+test "rows are written as letters, with a digit for other contents" {
+  expect rows_of("ab1 a2")
+    == [Row { id: 'a', contents: 0 }, Row { id: 'b', contents: 1 }, Row { id: 'a', contents: 2 }]
+  expect all_lists("a a1", 2)
+    == ["", "a", "a1", "aa", "aa1", "a1a", "a1a1"].map(text => rows_of(text))
+  expect all_orders("ab", 2) == ["", "a", "b", "ab", "ba"].map(text => rows_of(text))
 }
 
 // How a caller hashes its identities.
@@ -268,16 +296,14 @@ fn expect_rules_with(hashing: Hashing, before: [Row], after: [Row]) {
 }
 
 test "the rules hold for every pair of short lists, with duplicates and changed contents" {
-  words = all_words("aAbc", 3) + all_words("ab", 5)
-  for before in words {
-    for after in words { expect_rules(rows_of(before), rows_of(after)) }
+  lists = all_lists("a a1 b c", 3) + all_lists("ab", 5)
+  for before in lists {
+    for after in lists { expect_rules(before, after) }
   }
 }
 
 test "the rules hold for every way to pick and order up to five unique rows" {
-  for after in all_words("abcdex", 5) {
-    if Set.of(after.bytes).size == after.size { expect_rules(rows_of("abcde"), rows_of(after)) }
-  }
+  for after in all_orders("abcdex", 5) { expect_rules(rows_of("abcde"), after) }
 }
 
 // Edits a list a few times, a block of rows at a time, as a program's data changes.
@@ -321,10 +347,9 @@ test "the rules hold for longer lists, from all duplicates to all unique" (seed:
 }
 
 test "any top or focus is followed or replaced, however five rows are picked and ordered" {
-  for after in all_words("abcdex", 5) {
-    if Set.of(after.bytes).size < after.size { continue }
+  for after in all_orders("abcdex", 5) {
     for top in 0..5 {
-      expect_place(View { top, focus: :row(4 - top) }, rows_of("abcde"), rows_of(after), :no_hash)
+      expect_place(View { top, focus: :row(4 - top) }, rows_of("abcde"), after, :no_hash)
     }
   }
 }
@@ -446,11 +471,9 @@ fn expect_contents_seldom_asked(before: [Row], after: [Row], hashing: Hashing) {
 }
 
 test "contents are compared no more often than they may be, in short lists" {
-  words = all_words("aAb", 4)
-  for before in words {
-    for after in words {
-      expect_contents_seldom_asked(rows_of(before), rows_of(after), :no_hash)
-    }
+  lists = all_lists("a a1 b", 4)
+  for before in lists {
+    for after in lists { expect_contents_seldom_asked(before, after, :no_hash) }
   }
 }
 
@@ -505,7 +528,7 @@ test "in other changes, duplicates are paired whatever their contents, and from 
 // Both exports give exactly these steps, and this view afterward.
 fn expect_changes(before: Str, after: Str, view: View, steps: [Step], new_view: View) {
   for hashing in Hashing.all {
-    changes = changes_between(rows_named(before), rows_named(after), view, hashing)
+    changes = changes_between(rows_of(before), rows_of(after), view, hashing)
     expect changes.steps == steps
     expect changes.view == new_view
   }
@@ -738,8 +761,7 @@ fn expect_twins_told_apart(all: [Row], shown: [Row]) {
 }
 
 test "twins are told apart, whichever rows a short list loses or gains" {
-  for word in all_words("aAb", 5) {
-    all = rows_of(word)
+  for all in all_lists("a a1 b", 5) {
     for chosen in 0..1 << all.size {
       kept = List.filled_by(all.size, i => i).filter(i => ((chosen >> i) & 1) == 1)
       expect_twins_told_apart(all, kept.map(i => all[i]))
@@ -756,7 +778,7 @@ test "and whichever a longer one does, in one block or in many" (seed: u64) {
   expect_twins_told_apart(all, all[..at] + all[at + rng.below(all.size - at + 1)..])
 }
 
-// The new view, which has to be the same with and without hashes. Each letter is a row.
+// The new view, which has to be the same with and without hashes.
 fn view_after(before: Str, after: Str, view: View) -> View {
   views =
     Hashing.all.map(hashing => changes_between(rows_of(before), rows_of(after), view, hashing).view)
@@ -863,22 +885,18 @@ fn expect_window(view: View, before: [Row], after: [Row], hashing: Hashing) {
 
 test "every window follows the rules, however five rows are picked and ordered" {
   set_time_limit(120s)
-  for after in all_words("abcdex", 6) {
-    if Set.of(after.bytes).size < after.size { continue }
+  for after in all_orders("abcdex", 6) {
     for top in 0..5 {
       for height in 1..=6 {
-        expect_window(View { top, height }, rows_of("abcde"), rows_of(after), :no_hash)
+        expect_window(View { top, height }, rows_of("abcde"), after, :no_hash)
       }
     }
   }
 }
 
 test "and whatever it follows, wherever the focus is among four" {
-  for after in all_words("abcdx", 5) {
-    if Set.of(after.bytes).size < after.size { continue }
-    for view in all_windows(4) {
-      expect_window(view, rows_of("abcd"), rows_of(after), :no_hash)
-    }
+  for after in all_orders("abcdx", 5) {
+    for view in all_windows(4) { expect_window(view, rows_of("abcd"), after, :no_hash) }
   }
 }
 
