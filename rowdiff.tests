@@ -628,13 +628,18 @@ test "only taking rows out, or only adding them, is quick, whatever their conten
   }
 }
 
-// How many rows a quick change removes, moves and inserts, if a few rows can't stay in order.
-fn quick_counts_between(before: [Row], after: [Row], hashing: Hashing) -> (Int, Int, Int) {
-  steps = quick_steps_between(before, after, hashing, questions_per_row: 25)
+fn rows_removed_moved_and_inserted(steps: [Step]) -> (Int, Int, Int) {
   (
     steps.filter(step => step is :remove(_)).sum(count_of),
     steps.filter(step => step is :move(_)).sum(count_of),
     steps.filter(step => step is :insert(_)).sum(count_of),
+  )
+}
+
+// How many rows a quick change removes, moves and inserts, if a few rows can't stay in order.
+fn quick_counts_between(before: [Row], after: [Row], hashing: Hashing) -> (Int, Int, Int) {
+  rows_removed_moved_and_inserted(
+    quick_steps_between(before, after, hashing, questions_per_row: 25)
   )
 }
 
@@ -695,6 +700,18 @@ test "with hashes, replacing a short list or a long one wastes no passes on that
   (short, long) = (rows_from(0, 20), rows_from(20, 5000))
   expect quick_steps_between(short, long, :perfect) == [remove(0, 20), insert(0, 4980)]
   expect quick_steps_between(long, short, :perfect) == [remove(0, 4980), insert(0, 20)]
+}
+
+test "a filter with eleven new rows, one more than is sure to be quick, still moves nothing" {
+  var shown = List<Row>()
+  for k in 0..44 {
+    shown += rows_from(2 * k, 2 * k + 1)
+    if k % 4 == 3 { shown += rows_from(100 + k, 101 + k) }
+  }
+
+  steps = changes_between(rows_from(0, 100), shown, View {}, each(Hashing.all)).steps
+  expect rows_removed_moved_and_inserted(steps) == (56, 0, 11)
+  expect_rules(rows_from(0, 100), shown)
 }
 
 test "the rules hold for a filtered list, with fewer such rows than ten or more" (seed: u64) {
@@ -786,6 +803,21 @@ fn view_after(before: Str, after: Str, view: View) -> View {
   views[0]
 }
 
+test "a row that's selected twice is still selected twice, in the order given" {
+  expect view_after("abcde", "xabcde", View { selection: [3, 1, 3], top: 0 })
+    == View { selection: [4, 2, 4], top: 1 }
+}
+
+test "one change can take all four kinds of step, and carry the whole view" {
+  expect_changes(
+    "a b c d e f",
+    "f1 a b x c e1",
+    View { selection: [3, 5, 4], top: 3, focus: :row(3), height: 2 },
+    [remove(3, 1), move(4, 0, 1), insert(3, 1), refresh(0, 1), refresh(5, 1)],
+    View { selection: [0, 5], top: 4, focus: :row(5), height: 2 },
+  )
+}
+
 test "a removed row passes on its focus, but not its selection" {
   view = View { selection: [2, 4], focus: :row(2) }
   expect view_after("abcde", "abde", view) == View { selection: [3], focus: :row(2) }
@@ -832,6 +864,8 @@ test top_after {
   // It goes with two rows of three, but not with two of four.
   "abcdefghij", "adefgbchij", 1, 3    => 5
   "abcdefghij", "adefgbchij", 1, 4    => 1
+  // A window of one row goes wherever that row does.
+  "abcdefgh", "acdefghb", 1, 1        => 7
   // A removed top's old place has to show most of the rows, and a top that stayed doesn't.
   "abcdef", "axcdef", 1, 3            => 1
   "abcdef", "awxyzcdef", 1, 3         => 5
@@ -851,6 +885,13 @@ test "a window that loses its last rows fills up from above" {
   for (height, top) in [(3, 3), (9_223_372_036_854_775_807, 0), (0, 5)] {
     view = View { selection: [7], top: 5, focus: :row(7), height }
     expect view_after("abcdefgh", "abcdef", view) == View { top, focus: :row(5), height }
+  }
+}
+
+test "a window that's partly empty fills up from above, even if the list is unchanged" {
+  for (height, top) in [(4, 4), (0, 6)] {
+    view = View { top: 6, focus: :row(7), height }
+    expect_changes("abcdefgh", "abcdefgh", view, [], View { ..view, top })
   }
 }
 
@@ -942,6 +983,17 @@ test "following the focus keeps it on its line, if it was visible" {
   }
 }
 
+test "following a focus that passed to another row keeps it as near its line as it can" {
+  view = View { selection: [2, 3], top: 1, focus: :row(3), height: 4, follow: :focus }
+  expect view_after("abcdefgh", "abxyefgh", view)
+    == View { ..view, selection: [], top: 0, focus: :row(2) }
+}
+
+test "following the end leaves a removed focus in its old place, out of sight" {
+  view = View { top: 3, focus: :row(0), height: 3, follow: :end }
+  expect view_after("abcdef", "cdefxyz", view) == View { ..view, top: 4, focus: :row(0) }
+}
+
 fn top_following(follow: Follow, before: Str, top: Int) -> Int {
   view_after(before, "xabcdeyz", View { top, height: 3, follow }).top
 }
@@ -985,6 +1037,8 @@ test focus_and_top_after {
   // Half of them isn't most.
   "abcdefgh", "abcxydefgh", 0, 4, 3         => (:row(5), 0)
   "abcdefgh", "axbcdefgh", 0, 2, 1          => (:row(2), 1)
+  // The focus goes with a removed row's neighbors, and so does a window that showed both.
+  "abcdefgh", "aefghbd", 1, 3, 2            => (:row(6), 4)
   // The window goes any distance with a focus on its top row.
   "abcdefgh", "bcdefgha", 0, 3, 0           => (:row(7), 5)
   "abcdefgh", "fabcdegh", 5, 3, 5           => (:row(0), 0)
