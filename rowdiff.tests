@@ -56,20 +56,42 @@ fn has_same_contents(a: Row, b: Row) -> Bool {
   a.contents == b.contents
 }
 
-// The callbacks index real lists, so a question about a row that doesn't exist fails the test.
-fn changes_between(
+// What one callback was asked, in order. The test fails as soon as that's more than the limit.
+data Transcript<Question: Plain> { asked: List<Question> = [], limit: Size = Size.largest() }
+
+fn Transcript.record<Question: Plain, Answer>(
+  edit self,
+  question: Question,
+  take answer: Answer,
+) -> Answer {
+  @asked.push(question)
+  expect @asked.size <= @limit
+  answer
+}
+
+data Questions {
+  old_hash: Transcript<Size> = Transcript {},
+  new_hash: Transcript<Size> = Transcript {},
+  same_row: Transcript<(Size, Size)> = Transcript {},
+  same_contents: Transcript<(Size, Size)> = Transcript {},
+}
+
+// Calls `compare`, or with hashes `compare_hashed`. The callbacks index real lists, so a question
+// about a row that doesn't exist fails the test.
+fn recorded_changes(
   before: [Row],
   after: [Row],
   view: View,
-  hashing: Hashing = :no_hash,
+  hashing: Hashing,
+  edit questions: Questions,
 ) -> Changes {
   if hashing is :no_hash {
     return compare(
       before.size,
       after.size,
       view,
-      (i, j) => before[i].id == after[j].id,
-      (i, j) => has_same_contents(before[i], after[j]),
+      (i, j) => questions.same_row.record((i, j), before[i].id == after[j].id),
+      (i, j) => questions.same_contents.record((i, j), has_same_contents(before[i], after[j])),
     )
   }
 
@@ -77,11 +99,16 @@ fn changes_between(
     before.size,
     after.size,
     view,
-    i => hash_of(before[i], hashing),
-    j => hash_of(after[j], hashing),
-    (i, j) => before[i].id == after[j].id,
-    (i, j) => has_same_contents(before[i], after[j]),
+    i => questions.old_hash.record(i, hash_of(before[i], hashing)),
+    j => questions.new_hash.record(j, hash_of(after[j], hashing)),
+    (i, j) => questions.same_row.record((i, j), before[i].id == after[j].id),
+    (i, j) => questions.same_contents.record((i, j), has_same_contents(before[i], after[j])),
   )
+}
+
+fn changes_between(before: [Row], after: [Row], view: View, hashing: Hashing) -> Changes {
+  var questions = Questions {}
+  recorded_changes(before, after, view, hashing, edit questions)
 }
 
 // A row on a screen, which remembers its index in the old list unless it was inserted, and which
@@ -395,8 +422,10 @@ test "a removed focus stays by its neighbors, wherever they go and whatever come
 
 test "a view that's outside the old list is refused" {
   (before, after) = (rows_of("ab"), rows_of("abc"))
-  expect changes_between(before, after, View { selection: [2] }) fails :selection_outside(2)
-  expect changes_between(before, after, View { top: 2 }) fails :top_outside(2)
+  expect changes_between(before, after, View { selection: [2] }, :no_hash) fails :selection_outside(
+    2
+  )
+  expect changes_between(before, after, View { top: 2 }, :no_hash) fails :top_outside(2)
 }
 
 test "hashes that don't agree cost rows their place, but still lead to the new list" (seed: u64) {
@@ -431,42 +460,19 @@ fn is_filtered<T: Equal>(before: [T], after: [T]) -> Bool {
 // `same_contents` may be costly, so it's asked about each kept row once, and about nothing else.
 // Only a change that takes identities out, or adds them, may ask more.
 fn expect_contents_seldom_asked(before: [Row], after: [Row], hashing: Hashing) {
-  var asked = List<(Size, Size)>()
-  changes = if hashing is :no_hash {
-    compare(
-      before.size,
-      after.size,
-      View {},
-      (i, j) => before[i].id == after[j].id,
-      (i, j) => {
-        asked.push((j, i))
-        has_same_contents(before[i], after[j])
-      },
-    )
-  } else {
-    compare_hashed(
-      before.size,
-      after.size,
-      View {},
-      i => hash_of(before[i], hashing),
-      j => hash_of(after[j], hashing),
-      (i, j) => before[i].id == after[j].id,
-      (i, j) => {
-        asked.push((j, i))
-        has_same_contents(before[i], after[j])
-      },
-    )
-  }
+  var questions = Questions {}
+  changes = recorded_changes(before, after, View {}, hashing, edit questions)
+  asked = questions.same_contents.asked
 
   var kept = List<(Size, Size)>()
   for j, widget in apply(changes.steps, before, after) {
-    if widget.old_row is some(i) { kept.push((j, i)) }
+    if widget.old_row is some(i) { kept.push((i, j)) }
   }
 
   if is_filtered(before.map(row => row.id), after.map(row => row.id)) {
     expect asked.size <= 2 * (before.size + after.size)
   } else {
-    expect asked.sorted() == kept
+    expect asked.sorted() == kept.sorted()
   }
 }
 
@@ -562,22 +568,9 @@ fn quick_steps_between(
   hashing: Hashing,
   questions_per_row: Size = 4,
 ) -> List<Step> {
-  var questions_left = questions_per_row * (before.size + after.size)
-  changes = compare_hashed(
-    before.size,
-    after.size,
-    View {},
-    i => if hashing is :no_hash { 0 } else { hash_of(before[i], hashing) },
-    j => if hashing is :no_hash { 0 } else { hash_of(after[j], hashing) },
-    (i, j) => {
-      questions_left -= 1
-      expect questions_left >= 0
-      before[i].id == after[j].id
-    },
-    (i, j) => has_same_contents(before[i], after[j]),
-  )
-
-  changes.steps
+  limit = questions_per_row * (before.size + after.size)
+  var questions = Questions { same_row: Transcript { limit } }
+  recorded_changes(before, after, View {}, hashing, edit questions).steps
 }
 
 test "filtering 100,000 rows with separators is quick, and so is clearing the filter" {
@@ -1121,32 +1114,10 @@ test "a view is refused for the first thing that's wrong with it" {
   }
 }
 
-// What each of the four callbacks is asked, in order.
-fn questions_for(view: View, before: [Row], after: [Row]) -> List<Text> {
-  var old_hashes = "", new_hashes = "", identities = "", contents = ""
-  _ = compare_hashed(
-    before.size,
-    after.size,
-    view,
-    i => {
-      old_hashes.add("{i} ")
-      hash_of(before[i], :perfect)
-    },
-    j => {
-      new_hashes.add("{j} ")
-      hash_of(after[j], :perfect)
-    },
-    (i, j) => {
-      identities.add("{i},{j} ")
-      before[i].id == after[j].id
-    },
-    (i, j) => {
-      contents.add("{i},{j} ")
-      has_same_contents(before[i], after[j])
-    },
-  )
-
-  [old_hashes, new_hashes, identities, contents]
+fn questions_for(view: View, before: [Row], after: [Row]) -> Questions {
+  var questions = Questions {}
+  _ = recorded_changes(before, after, view, :perfect, edit questions)
+  questions
 }
 
 test "a window asks the callbacks nothing more" (seed: u64) {
