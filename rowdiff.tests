@@ -483,13 +483,15 @@ test "contents are compared no more often than they may be, in short lists" {
   }
 }
 
-test "and in longer ones" (seed: u64) {
+test "contents are compared no more often than they may be, in longer lists" (seed: u64) {
   var rng = random.new(seed)
   (before, after) = drawn_lists(edit rng)
   for hashing in Hashing.all { expect_contents_seldom_asked(before, after, hashing) }
 }
 
-test "and in a filtered list, whether or not the contents of a row change too" (seed: u64) {
+test "contents are compared no more often than they may be in a filter, even if a row is edited" (
+  seed: u64,
+) {
   var rng = random.new(seed)
   (all, kept) = drawn_filtering(edit rng, 100)
   changed = rng.below(2 * kept.size + 1)
@@ -505,7 +507,7 @@ test "and in a filtered list, whether or not the contents of a row change too" (
   }
 }
 
-test "in other changes, duplicates are paired whatever their contents, and from top to bottom" (
+test "except in a filter, duplicates are paired whatever their contents, and from top to bottom" (
   seed: u64,
 ) {
   var rng = random.new(seed)
@@ -689,7 +691,7 @@ test "any change is quick if all but ten rows of the shorter list can stay in or
   }
 }
 
-test "with hashes, replacing a short list or a long one wastes no passes on that search" {
+test "with hashes, replacing a short list by a long one, or the reverse, wastes no passes on a band" {
   (short, long) = (rows_from(0, 20), rows_from(20, 5000))
   expect quick_steps_between(short, long, :perfect) == [remove(0, 20), insert(0, 4980)]
   expect quick_steps_between(long, short, :perfect) == [remove(0, 4980), insert(0, 20)]
@@ -707,7 +709,7 @@ test "a filter with eleven new rows, one more than is sure to be quick, still mo
   expect_rules(rows_from(0, 100), shown)
 }
 
-test "the rules hold for a filtered list, with fewer such rows than ten or more" (seed: u64) {
+test "the rules hold for a filtered list, with up to twenty rows that arrive or move" (seed: u64) {
   var rng = random.new(seed)
   (all, kept) = drawn_filtering(edit rng, 100)
   shown = with_strays(edit rng, kept, all, 20)
@@ -721,7 +723,7 @@ test "deleting a row doesn't pass its selection to its twin" {
   expect_changes(before, after, View { selection: [1] }, steps, View { selection: [0] })
 }
 
-test "nor does deleting rows in several places" {
+test "deleting rows in several places passes no selection to a twin" {
   view = View { selection: [4, 0, 2], top: 2 }
   steps = [remove(3, 1), remove(0, 2)]
   expect_changes("a1 b a2 c a3 d", "a2 a3 d", view, steps, View { selection: [1, 0], top: 0 })
@@ -736,7 +738,7 @@ test "a block is removed in one step, even if it has a copy of the row after it"
   expect_changes("x q s r s t", "x s t", View { selection: [1, 2, 3] }, [remove(1, 3)], View {})
 }
 
-test "and even if contents change too" {
+test "a block with a copy of the row after it is removed in one step, even if contents change too" {
   steps = [remove(1, 3), refresh(2, 1)]
   expect_changes("x q s r s t", "x s t1", View { top: 4 }, steps, View { top: 1 })
 }
@@ -779,7 +781,9 @@ test "twins are told apart, whichever rows a short list loses or gains" {
   }
 }
 
-test "and whichever a longer one does, in one block or in many" (seed: u64) {
+test "twins are told apart, whichever rows a longer list loses or gains, in one block or many" (
+  seed: u64,
+) {
   var rng = random.new(seed)
   (all, shown) = drawn_filtering(edit rng, 100)
   expect_twins_told_apart(all, shown)
@@ -917,7 +921,7 @@ fn expect_window(view: View, before: [Row], after: [Row], hashing: Hashing) {
   }
 }
 
-test "every window follows the rules, however five rows are picked and ordered" {
+test "every window keeps the rules, however five rows are picked and ordered" {
   set_time_limit(120s)
   for after in all_orders("abcdex", 6) {
     for top in 0..5 {
@@ -928,7 +932,7 @@ test "every window follows the rules, however five rows are picked and ordered" 
   }
 }
 
-test "and whatever it follows, wherever the focus is among four" {
+test "every window on four rows keeps the rules, whatever it follows and wherever the focus is" {
   for after in all_orders("abcdx", 5) {
     for view in all_windows(4) { expect_window(view, rows_of("abcd"), after, :no_hash) }
   }
@@ -959,7 +963,7 @@ fn drawn_window(edit rng: random.Rng, size: Size) -> View {
   View { selection: List.filled_by(rng.below(4), _ => rng.below(size)), top, focus, height, follow }
 }
 
-test "and so do windows on longer lists, from all duplicates to all unique" (seed: u64) {
+test "windows on longer lists keep the rules, from all duplicates to all unique" (seed: u64) {
   var rng = random.new(seed)
   (before, after) = drawn_lists(edit rng)
   for _ in 0..20 {
@@ -1072,12 +1076,12 @@ test "what's followed decides the top if its condition is met, wherever the focu
   expect view_after("abcdefgh", "aebcdfgh", sorting) == View { ..sorting, top: 0, focus: :row(1) }
 }
 
-test "if its condition isn't met, the window scrolls to the focus" {
+test "a window that follows an end that isn't in sight scrolls to the focus" {
   view = View { top: 1, focus: :row(3), height: 3, follow: each(Follow.start, :end) }
   expect view_after("abcdefgh", "abcxdefgh", view) == View { ..view, top: 2, focus: :row(4) }
 }
 
-test "and in any list, it gets the same top as if it followed nothing" (seed: u64) {
+test "following an end that isn't in sight gives the same top as following nothing" (seed: u64) {
   var rng = random.new(seed)
   (before, after) = drawn_lists(edit rng)
   if before.size < 3 { return }

@@ -28,7 +28,7 @@ test "a split of any two short lists loses no row" {
   }
 }
 
-test "nor does a split of part of two longer lists" (seed: u64) {
+test "a split of part of two longer lists loses no row" (seed: u64) {
   var rng = random.new(seed)
   identities = 1 + rng.below(40)
   before = List.filled_by(10 + rng.below(50), _ => u8(rng.below(identities)))

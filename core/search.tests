@@ -51,7 +51,7 @@ test "every pair of short lists keeps as many rows as possible" {
   }
 }
 
-test "so do longer lists, of any shape and with any share of duplicates" (seed: u64) {
+test "longer lists keep as many rows as possible, whatever their shape and duplicates" (seed: u64) {
   var rng = random.new(seed)
   identities = 1 + rng.below(256)
   before = List.filled_by(rng.below(150), _ => u8(rng.below(identities)))
