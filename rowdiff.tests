@@ -2,114 +2,11 @@ import random
 import ./core/model { most_in_order, rows_in_both }
 import ./core/steps { insert, move, refresh, remove }
 import ./core/view { Focus, Follow }
-
-data Row { id: Int, contents: Int }
-
-// Each letter is a row's identity, and a digit after it is its contents. Spaces are ignored.
-fn rows_of(letters: Str) -> List<Row> {
-  var rows = List<Row>()
-  for byte in letters.bytes {
-    if byte.to_digit(10) is some(digit) {
-      rows[rows.size - 1].contents = digit
-    } else if byte != ' ' {
-      rows.push(Row { id: byte, contents: 0 })
-    }
-  }
-
-  rows
+import ./tests/support/caller {
+  Hashing, Questions, Transcript, changes_between, expect_changes, has_same_contents,
+  recorded_changes, view_after,
 }
-
-// Every list of up to `longest` rows, each of which is one of these.
-fn all_lists(choices: Str, longest: Size) -> List<List<Row>> {
-  var lists: List<List<Row>> = [[]], at = 0
-  while at < lists.size and lists[at].size < longest {
-    for row in rows_of(choices) { lists.push(lists[at] + [row]) }
-    at += 1
-  }
-
-  lists
-}
-
-// Those that have no row twice.
-fn all_orders(choices: Str, longest: Size) -> List<List<Row>> {
-  all_lists(choices, longest).filter(rows => Set.of(rows.map(row => row.id)).size == rows.size)
-}
-
-test "rows are written as letters, with a digit for other contents" {
-  expect rows_of("ab1 a2")
-    == [Row { id: 'a', contents: 0 }, Row { id: 'b', contents: 1 }, Row { id: 'a', contents: 2 }]
-  expect all_lists("a a1", 2)
-    == ["", "a", "a1", "aa", "aa1", "a1a", "a1a1"].map(text => rows_of(text))
-  expect all_orders("ab", 2) == ["", "a", "b", "ab", "ba"].map(text => rows_of(text))
-}
-
-// How a caller hashes its identities.
-type Hashing = no_hash | colliding | perfect
-
-fn hash_of(row: Row, hashing: Hashing) -> u64 {
-  u64(if hashing is :colliding { row.id % 7 } else { row.id })
-}
-
-fn has_same_contents(a: Row, b: Row) -> Bool {
-  require a.id == b.id
-
-  a.contents == b.contents
-}
-
-// What one callback was asked, in order. The test fails as soon as that's more than the limit.
-data Transcript<Question: Plain> { asked: List<Question> = [], limit: Size = Size.largest() }
-
-fn Transcript.record<Question: Plain, Answer>(
-  edit self,
-  question: Question,
-  take answer: Answer,
-) -> Answer {
-  @asked.push(question)
-  expect @asked.size <= @limit
-  answer
-}
-
-data Questions {
-  old_hash: Transcript<Size> = Transcript {},
-  new_hash: Transcript<Size> = Transcript {},
-  same_row: Transcript<(Size, Size)> = Transcript {},
-  same_contents: Transcript<(Size, Size)> = Transcript {},
-}
-
-// Calls `compare`, or with hashes `compare_hashed`. The callbacks index real lists, so a question
-// about a row that doesn't exist fails the test.
-fn recorded_changes(
-  before: [Row],
-  after: [Row],
-  view: View,
-  hashing: Hashing,
-  edit questions: Questions,
-) -> Changes {
-  if hashing is :no_hash {
-    return compare(
-      before.size,
-      after.size,
-      view,
-      (i, j) => questions.same_row.record((i, j), before[i].id == after[j].id),
-      (i, j) => questions.same_contents.record((i, j), has_same_contents(before[i], after[j])),
-    )
-  }
-
-  compare_hashed(
-    before.size,
-    after.size,
-    view,
-    i => questions.old_hash.record(i, hash_of(before[i], hashing)),
-    j => questions.new_hash.record(j, hash_of(after[j], hashing)),
-    (i, j) => questions.same_row.record((i, j), before[i].id == after[j].id),
-    (i, j) => questions.same_contents.record((i, j), has_same_contents(before[i], after[j])),
-  )
-}
-
-fn changes_between(before: [Row], after: [Row], view: View, hashing: Hashing) -> Changes {
-  var questions = Questions {}
-  recorded_changes(before, after, view, hashing, edit questions)
-}
+import ./tests/support/rows { Row, all_lists, all_orders, rows_from, rows_of }
 
 // A row on a screen, which remembers its index in the old list unless it was inserted, and which
 // step moved it.
@@ -533,15 +430,6 @@ test "except in a filter, duplicates are paired whatever their contents, and fro
   }
 }
 
-// Both exports give exactly these steps, and this view afterward.
-fn expect_changes(before: Str, after: Str, view: View, steps: [Step], new_view: View) {
-  for hashing in Hashing.all {
-    changes = changes_between(rows_of(before), rows_of(after), view, hashing)
-    expect changes.steps == steps
-    expect changes.view == new_view
-  }
-}
-
 test "replacing every row but the footer leaves the view at the first row" {
   steps = [remove(0, 3), insert(0, 3)]
   expect_changes("a b c f", "x y z f", View { top: each(0, 2) }, steps, View { top: 0 })
@@ -691,7 +579,7 @@ test "any change is quick if all but ten rows of the shorter list can stay in or
   }
 }
 
-test "with hashes, replacing a short list by a long one, or the reverse, wastes no passes on a band" {
+test "with hashes, replacing a short list by a long one, or the reverse, tries no band" {
   (short, long) = (rows_from(0, 20), rows_from(20, 5000))
   expect quick_steps_between(short, long, :perfect) == [remove(0, 20), insert(0, 4980)]
   expect quick_steps_between(long, short, :perfect) == [remove(0, 4980), insert(0, 20)]
@@ -790,14 +678,6 @@ test "twins are told apart, whichever rows a longer list loses or gains, in one 
 
   at = rng.below(all.size + 1)
   expect_twins_told_apart(all, all[..at] + all[at + rng.below(all.size - at + 1)..])
-}
-
-// The new view, which has to be the same with and without hashes.
-fn view_after(before: Str, after: Str, view: View) -> View {
-  views =
-    Hashing.all.map(hashing => changes_between(rows_of(before), rows_of(after), view, hashing).view)
-  expect views.all(other => other == views[0])
-  views[0]
 }
 
 test "a row that's selected twice is still selected twice, in the order given" {
@@ -1039,11 +919,6 @@ test focus_and_top_after {
   // The window goes any distance with a focus on its top row.
   "abcdefgh", "bcdefgha", 0, 3, 0           => (:row(7), 5)
   "abcdefgh", "fabcdegh", 5, 3, 5           => (:row(0), 0)
-}
-
-// A row for each of these ids.
-fn rows_from(first: Int, end: Int) -> List<Row> {
-  List.filled_by(end - first, k => Row { id: first + k, contents: 0 })
 }
 
 test "a window of new rows above the focus scrolls until most of the old ones show too" {
