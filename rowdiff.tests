@@ -6,56 +6,13 @@ import ./tests/support/caller {
   Hashing, Questions, Transcript, changes_between, expect_changes, has_same_contents,
   recorded_changes, view_after,
 }
+import ./tests/support/generators {
+  all_windows, drawn_filtering, drawn_lists, drawn_window, edited, with_strays,
+}
 import ./tests/support/rows { Row, all_lists, all_orders, rows_from, rows_of }
-
-// A row on a screen, which remembers its index in the old list unless it was inserted, and which
-// step moved it.
-data Widget { row: Row, old_row: Size?, moved_by: Size? = none }
-
-fn Widget.stayed(self) -> Bool { @old_row is not none and @moved_by is none }
-
-// Applies the steps as a screen would. A step that reaches outside the list panics.
-fn apply(steps: [Step], before: [Row], after: [Row]) -> List<Widget> {
-  var screen = List.filled_by(before.size, i => Widget { row: before[i], old_row: i })
-  for k, step in steps {
-    match step {
-      :remove(rows) => {
-        for i in rows.at..rows.at + rows.count { expect screen[i].old_row == i }
-        screen.remove_range(rows.at, rows.at + rows.count)
-      }
-      :move(move) => {
-        block =
-          screen[move.from..move.from + move.count].map(widget => Widget { ..widget, moved_by: k })
-
-        screen.remove_range(move.from, move.from + move.count)
-        screen = screen[..move.to] + block + screen[move.to..]
-      }
-      :insert(rows) => {
-        for j in rows.at..rows.at + rows.count {
-          screen.insert(j, Widget { row: after[j], old_row: none })
-        }
-      }
-      :refresh(rows) => {
-        for j in rows.at..rows.at + rows.count {
-          expect screen[j].row.contents != after[j].contents
-          screen[j].row.contents = after[j].contents
-        }
-      }
-    }
-  }
-
-  screen
-}
-
-fn index_on(screen: [Widget], old_row: Int) -> Int? {
-  screen.find_where(widget => widget.old_row == old_row)
-}
-
-fn count_of(step: Step) -> Size {
-  match step {
-    :remove(rows) | :insert(rows) | :refresh(rows) => rows.count
-    :move(move) => move.count
-  }
+import ./tests/support/screen_model {
+  Widget, apply, count_in_window, count_of, focus_on, index_on, rows_removed_moved_and_inserted,
+  top_on, visible_rows, window_top_on,
 }
 
 // Whether a single step could do the work of these two.
@@ -82,101 +39,6 @@ fn expect_neighbors_move_together(screen: [Widget]) {
       expect above.moved_by == below.moved_by
     }
   }
-}
-
-// The row that follows the nearest one above this one that stayed, or else the first.
-fn old_place_on(screen: [Widget], row: Int) -> Int {
-  for old_row in reverse 0..row {
-    if index_on(screen, old_row) is some(above) and screen[above].stayed() {
-      return if above + 1 < screen.size { above + 1 } else { above }
-    }
-  }
-
-  0
-}
-
-fn top_on(screen: [Widget], old_top: Int) -> Int {
-  index_on(screen, old_top) else old_place_on(screen, old_top)
-}
-
-fn focus_on(screen: [Widget], old_focus: Focus) -> Focus {
-  :row(row) = old_focus else return :nowhere
-  if screen.is_empty() { return :nowhere }
-  :row(index_on(screen, row) else between_neighbors_on(screen, row) else old_place_on(screen, row))
-}
-
-// One row from the nearest kept row above this one toward the nearest below, if no other kept row
-// lies between them.
-fn between_neighbors_on(screen: [Widget], row: Int) -> Int? {
-  kept = screen.filter_map(widget => widget.old_row)
-  (above, below) = (try kept.filter(i => i < row).max(), try kept.filter(i => i > row).min())
-  gap = (try kept.find(below)) - (try kept.find(above))
-  if gap.abs() == 1 { (try index_on(screen, above)) + gap } else { none }
-}
-
-// The old rows that were in the window.
-fn visible_rows(view: View, old_size: Size) -> List<Int> {
-  List.filled_by(min(view.height, old_size - view.top), line => view.top + line)
-}
-
-// How many of these rows of the screen are in a window.
-fn count_in_window(rows: [Int], top: Int, height: Int) -> Int {
-  rows.count(row => row >= top and row - top < height)
-}
-
-// README.md's rules for a window with a height, one by one.
-fn window_top_on(screen: [Widget], old_size: Size, view: View) -> Int {
-  last_top = max(screen.size - view.height, 0)
-  visible = visible_rows(view, old_size)
-  if view.follow is :start and view.top == 0 { return 0 }
-  if view.follow is :end and (visible.has(old_size - 1) or old_size == 0) { return last_top }
-  if view.follow is :focus and view.focus is :row(focus) and visible.find(focus) is some(line) {
-    if focus_on(screen, view.focus) is :row(new_focus) {
-      return (new_focus - line).clamp(0, last_top)
-    }
-  }
-
-  top = unscrolled_top_on(screen, visible, view)
-  (:row(old_focus), :row(focus)) = (view.focus, focus_on(screen, view.focus)) else return top
-  if not visible.has(old_focus) { return top }
-  if 0 <= focus - top < view.height { return top }
-
-  tops_keeping_both(screen, visible, view, focus).min_by(other => (other - top).abs()) else top
-}
-
-// The tops that show this row of the screen, and keep the user's rows in sight too.
-fn tops_keeping_both(screen: [Widget], visible: [Int], view: View, focus: Int) -> List<Int> {
-  List
-    .filled_by(max(screen.size - view.height, 0) + 1, top => top)
-    .filter(top => 0 <= focus - top < view.height and keeps_rows_on(screen, visible, view, top))
-}
-
-// Rules 2 to 5, which don't look at the focus.
-fn unscrolled_top_on(screen: [Widget], visible: [Int], view: View) -> Int {
-  last_top = max(screen.size - view.height, 0)
-  if index_on(screen, view.top) is some(top) and screen[top].stayed() {
-    return top.clamp(0, last_top)
-  }
-
-  left = visible.filter_map(i => index_on(screen, i))
-  place = old_place_on(screen, view.top).clamp(0, last_top)
-  if 2 * count_in_window(left, place, view.height) > visible.size { return place }
-
-  best_first = left.sorted_by(j => (-count_in_window(left, j.clamp(0, last_top), view.height), j))
-  for j in best_first {
-    top = j.clamp(0, last_top)
-    if 2 * count_in_window(left, top, view.height) > visible.size { return top }
-  }
-
-  place
-}
-
-// If any window shows most of the visible rows, this one shows most of them, or the old top row.
-fn keeps_rows_on(screen: [Widget], visible: [Int], view: View, top: Int) -> Bool {
-  (left, height) = (visible.filter_map(i => index_on(screen, i)), view.height)
-  (every other in 0..screen.size { 2 * count_in_window(left, other, height) <= visible.size })
-    or 2 * count_in_window(left, top, height) > visible.size
-    or (index_on(screen, view.top) is some(row) and 0 <= row - top < height)
 }
 
 fn expect_place(view: View, before: [Row], after: [Row], hashing: Hashing) {
@@ -228,40 +90,6 @@ test "the rules hold for every pair of short lists, with duplicates and changed 
 
 test "the rules hold for every way to pick and order up to five unique rows" {
   for after in all_orders("abcdex", 5) { expect_rules(rows_of("abcde"), after) }
-}
-
-// Edits a list a few times, a block of rows at a time, as a program's data changes.
-fn edited(edit rng: random.Rng, before: [Row], identities: Int) -> List<Row> {
-  var rows = copy before
-  for _ in 0..rng.below(12) {
-    at = rng.below(rows.size + 1)
-    end = at + rng.below(min(rows.size - at, 12) + 1)
-    match rng.below(6) {
-      0 => rows.remove_range(at, end)
-      1 => for _ in 0..rng.below(5) {
-        rows.insert(at, Row { id: rng.below(identities), contents: 0 })
-      }
-      2 => for edit row in rows[at..end] { row.contents += 1 }
-      3 => rng.shuffle(edit rows[at..end])
-      else => {
-        block = copy rows[at..end]
-        rows.remove_range(at, end)
-        to = rng.below(rows.size + 1)
-        rows = rows[..to] + block + rows[to..]
-      }
-    }
-  }
-
-  if rng.below(4) == 0 { rng.shuffle(edit rows) }
-  rows
-}
-
-// An old list and a new one, whose rows may be anything from all duplicates to all unique.
-fn drawn_lists(edit rng: random.Rng) -> (List<Row>, List<Row>) {
-  identities = [1, 2, 5, 30, 1_000_000][rng.below(5)]
-  before = List.filled_by(rng.below(100), _ => Row { id: rng.below(identities), contents: 0 })
-  after = edited(edit rng, before, identities)
-  (before, after)
 }
 
 test "the rules hold for longer lists, from all duplicates to all unique" (seed: u64) {
@@ -481,23 +309,6 @@ test "filtering 100,000 rows with separators is quick, and so is clearing the fi
   expect quick_steps_between(shown, all, hashing) == insertions + singly
 }
 
-// A list, and what's left of it when anything from a few rows to nearly all are taken out, singly
-// or in blocks. Its rows may be anything from all duplicates to all unique.
-fn drawn_filtering(edit rng: random.Rng, longest: Size) -> (List<Row>, List<Row>) {
-  identities = [1, 2, 5, 30, 1_000_000][rng.below(5)]
-  all = List.filled_by(rng.below(longest), _ => {
-    Row { id: rng.below(identities), contents: rng.below(3) }
-  })
-
-  (percent, block) = (rng.below(101), [1, 3, 40][rng.below(3)])
-  var shown = List<Row>()
-  for rows in all.chunks(block) {
-    if rng.below(100) < percent { shown.extend(rows) }
-  }
-
-  (all, shown)
-}
-
 test "only taking rows out, or only adding them, is quick, whatever their contents" (seed: u64) {
   var rng = random.new(seed)
   (all, kept) = drawn_filtering(edit rng, 2000)
@@ -509,14 +320,6 @@ test "only taking rows out, or only adding them, is quick, whatever their conten
       expect apply(steps, before, after).map(widget => widget.row) == after
     }
   }
-}
-
-fn rows_removed_moved_and_inserted(steps: [Step]) -> (Int, Int, Int) {
-  (
-    steps.filter(step => step is :remove(_)).sum(count_of),
-    steps.filter(step => step is :move(_)).sum(count_of),
-    steps.filter(step => step is :insert(_)).sum(count_of),
-  )
 }
 
 // How many rows a quick change removes, moves and inserts, if a few rows can't stay in order.
@@ -547,22 +350,6 @@ test "filtering 100,000 rows is quick even if a few arrive or one moves, and so 
     expect quick_counts_between(all, shown, hashing) == (50_000, moved, added)
     expect quick_counts_between(shown, all, hashing) == (added, moved, 50_000)
   }
-}
-
-// Up to `most` times, adds a new row or a copy of an old one, or moves a row.
-fn with_strays(edit rng: random.Rng, shown: [Row], all: [Row], most: Size) -> List<Row> {
-  var rows = copy shown
-  for k in 0..rng.below(most + 1) {
-    stray = match rng.below(3) {
-      0 if not rows.is_empty() => rows.remove(rng.below(rows.size))
-      1 if not all.is_empty() => all[rng.below(all.size)]
-      else => Row { id: 1_000_000 + k, contents: 0 }
-    }
-
-    rows.insert([0, rows.size, rng.below(rows.size + 1)][rng.below(3)], stray)
-  }
-
-  rows
 }
 
 test "any change is quick if all but ten rows of the shorter list can stay in order" (seed: u64) {
@@ -816,31 +603,6 @@ test "every window on four rows keeps the rules, whatever it follows and whereve
   for after in all_orders("abcdx", 5) {
     for view in all_windows(4) { expect_window(view, rows_of("abcd"), after, :no_hash) }
   }
-}
-
-fn all_windows(size: Size) -> List<View> {
-  var views = List<View>()
-  for top in 0..size {
-    for height in 1..=size + 1 {
-      for follow in Follow.all {
-        views.push(View { top, height, follow })
-        for focus in 0..size { views.push(View { top, focus: :row(focus), height, follow }) }
-      }
-    }
-  }
-
-  views
-}
-
-fn drawn_window(edit rng: random.Rng, size: Size) -> View {
-  height = [1 + rng.below(8), 1 + rng.below(30), 1 + rng.below(120), Int.max_value()][rng.below(4)]
-  follow = Follow.all[rng.below(4)]
-  if size == 0 { return View { height, follow } }
-
-  top = rng.below(size)
-  near_top = min(top + rng.below(8), size - 1)
-  focus = [Focus.nowhere, :row(near_top), :row(rng.below(size))][rng.below(3)]
-  View { selection: List.filled_by(rng.below(4), _ => rng.below(size)), top, focus, height, follow }
 }
 
 test "windows on longer lists keep the rules, from all duplicates to all unique" (seed: u64) {
