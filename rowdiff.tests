@@ -1,44 +1,17 @@
 import random
-import ./core/model { most_in_order, rows_in_both }
+import ./core/model { is_filtered }
 import ./core/steps { insert, move, refresh, remove }
 import ./core/view { Focus, Follow }
 import ./tests/support/caller {
-  Hashing, Questions, Transcript, changes_between, expect_changes, has_same_contents,
-  recorded_changes, view_after,
+  Hashing, Questions, Transcript, changes_between, expect_changes, recorded_changes, view_after,
 }
 import ./tests/support/generators {
-  all_windows, drawn_filtering, drawn_lists, drawn_window, edited, with_strays,
+  all_windows, drawn_filtering, drawn_lists, drawn_window, with_strays,
 }
 import ./tests/support/rows { Row, all_lists, all_orders, rows_from, rows_of }
 import ./tests/support/screen_model {
-  Widget, apply, count_in_window, count_of, focus_on, index_on, rows_removed_moved_and_inserted,
-  top_on, visible_rows, window_top_on,
-}
-
-// Whether a single step could do the work of these two.
-fn could_be_one(first: Step, second: Step) -> Bool {
-  match (first, second) {
-    (:remove(a), :remove(b)) => b.at <= a.at <= b.at + b.count
-    (:insert(a), :insert(b)) | (:refresh(a), :refresh(b)) => a.at <= b.at <= a.at + a.count
-    (:move(a), :move(b)) => {
-      (b.from == a.from + a.count and b.to == a.to + a.count and a.to < a.from)
-        or (b.from == a.from and b.to + b.count == a.to + a.count and a.to > a.from)
-    }
-    else => false
-  }
-}
-
-// Two rows that both move, and have no kept row between them in either list, share a step.
-fn expect_neighbors_move_together(screen: [Widget]) {
-  new_order = screen.filter(widget => widget.old_row is not none)
-  old_order = new_order.sorted_by(widget => widget.old_row else 0)
-  for k in 1..old_order.size {
-    (above, below) = (old_order[k - 1], old_order[k])
-    if above.stayed() or below.stayed() { continue }
-    if new_order.find(above) is some(at) and new_order.find(below) == at + 1 {
-      expect above.moved_by == below.moved_by
-    }
-  }
+  apply, count_in_window, focus_on, index_on, rows_removed_moved_and_inserted, top_on, visible_rows,
+  window_top_on,
 }
 
 fn expect_place(view: View, before: [Row], after: [Row], hashing: Hashing) {
@@ -47,55 +20,6 @@ fn expect_place(view: View, before: [Row], after: [Row], hashing: Hashing) {
   expect changes.view.selection == view.selection.filter_map(i => index_on(screen, i))
   expect changes.view.top == top_on(screen, view.top)
   expect changes.view.focus == focus_on(screen, view.focus)
-}
-
-// Checks the rules in NOTES.md.
-fn expect_rules(before: [Row], after: [Row]) {
-  for hashing in Hashing.all { expect_rules_with(hashing, before, after) }
-}
-
-fn expect_rules_with(hashing: Hashing, before: [Row], after: [Row]) {
-  view = View {
-    selection: List.filled_by(before.size, i => i).filter(i => i % 3 != 1),
-    top: before.size / 2,
-  }
-
-  changes = changes_between(before, after, view, hashing)
-  steps = changes.steps
-  screen = apply(steps, before, after)
-  expect screen.map(widget => widget.row) == after
-
-  (old_ids, new_ids) = (before.map(row => row.id), after.map(row => row.id))
-  shared = rows_in_both(old_ids, new_ids)
-  expect screen.count(widget => widget.old_row is not none) == shared
-
-  moved = steps.filter(step => step is :move(_)).sum(count_of)
-  expect moved == shared - most_in_order(old_ids, new_ids)
-
-  expect steps.all(step => count_of(step) > 0)
-  for i in 1..steps.size { expect not could_be_one(steps[i - 1], steps[i]) }
-  expect_neighbors_move_together(screen)
-
-  expect changes.view.selection == view.selection.filter_map(i => index_on(screen, i))
-  expect 0 <= changes.view.top < max(after.size, 1)
-  expect changes.view.top == top_on(screen, view.top)
-}
-
-test "the rules hold for every pair of short lists, with duplicates and changed contents" {
-  lists = all_lists("a a1 b c", 3) + all_lists("ab", 5)
-  for before in lists {
-    for after in lists { expect_rules(before, after) }
-  }
-}
-
-test "the rules hold for every way to pick and order up to five unique rows" {
-  for after in all_orders("abcdex", 5) { expect_rules(rows_of("abcde"), after) }
-}
-
-test "the rules hold for longer lists, from all duplicates to all unique" (seed: u64) {
-  var rng = random.new(seed)
-  (before, after) = drawn_lists(edit rng)
-  expect_rules(before, after)
 }
 
 test "any top or focus is followed or replaced, however five rows are picked and ordered" {
@@ -153,35 +77,6 @@ test "a view that's outside the old list is refused" {
   expect changes_between(before, after, View { top: 2 }, :no_hash) fails :top_outside(2)
 }
 
-test "hashes that don't agree cost rows their place, but still lead to the new list" (seed: u64) {
-  var rng = random.new(seed)
-  before = List.filled_by(rng.below(100), i => Row { id: i, contents: 0 })
-  after = edited(edit rng, before, 200)
-  changes = compare_hashed(
-    before.size,
-    after.size,
-    View {},
-    i => u64(i),
-    j => u64(j),
-    (i, j) => before[i].id == after[j].id,
-    (i, j) => has_same_contents(before[i], after[j]),
-  )
-  expect apply(changes.steps, before, after).map(widget => widget.row) == after
-}
-
-test "the rules hold for a list that's sorted another way, with some duplicates" {
-  var rng = random.new(1)
-  before = List.filled_by(600, i => Row { id: if i % 10 == 0 { 0 } else { i }, contents: 0 })
-  var after = copy before
-  rng.shuffle(edit after)
-  expect_rules(before, after)
-}
-
-// Whether one list is the other with rows taken out.
-fn is_filtered<T: Equal>(before: [T], after: [T]) -> Bool {
-  before.size != after.size and most_in_order(before, after) == min(before.size, after.size)
-}
-
 // `same_contents` may be costly, so it's asked about each kept row once, and about nothing else.
 // Only a change that takes identities out, or adds them, may ask more.
 fn expect_contents_seldom_asked(before: [Row], after: [Row], hashing: Hashing) {
@@ -229,32 +124,6 @@ test "contents are compared no more often than they may be in a filter, even if 
   for hashing in Hashing.all {
     expect_contents_seldom_asked(all, shown, hashing)
     expect_contents_seldom_asked(shown, all, hashing)
-  }
-}
-
-test "except in a filter, duplicates are paired whatever their contents, and from top to bottom" (
-  seed: u64,
-) {
-  var rng = random.new(seed)
-  (before, after) = drawn_lists(edit rng)
-  hashing = Hashing.all[rng.below(3)]
-  steps = changes_between(before, after, View {}, hashing).steps
-
-  repainted = before.map(row => Row { ..row, contents: rng.below(3) })
-  if not is_filtered(before, after) and not is_filtered(repainted, after) {
-    other_steps = changes_between(repainted, after, View {}, hashing).steps
-    expect other_steps.filter(s => s is not :refresh(_)) == steps.filter(s => s is not :refresh(_))
-  }
-
-  // Of an identity's copies that didn't stay, the first old one is the first new one, and so on.
-  screen = apply(steps, before, after)
-  var waiting = List.filled_by(before.size, i => i)
-  waiting.retain(i => not screen.any(widget => widget.old_row == i and widget.stayed()))
-  for widget in screen {
-    if widget.stayed() { continue }
-    at = waiting.find_where(i => before[i].id == widget.row.id)
-    expect widget.old_row == at.map(k => waiting[k])
-    if at is some(k) { waiting.remove(k) }
   }
 }
 
@@ -372,114 +241,9 @@ test "with hashes, replacing a short list by a long one, or the reverse, tries n
   expect quick_steps_between(long, short, :perfect) == [remove(0, 4980), insert(0, 20)]
 }
 
-test "a filter with eleven new rows, one more than is sure to be quick, still moves nothing" {
-  var shown = List<Row>()
-  for k in 0..44 {
-    shown += rows_from(2 * k, 2 * k + 1)
-    if k % 4 == 3 { shown += rows_from(100 + k, 101 + k) }
-  }
-
-  steps = changes_between(rows_from(0, 100), shown, View {}, each(Hashing.all)).steps
-  expect rows_removed_moved_and_inserted(steps) == (56, 0, 11)
-  expect_rules(rows_from(0, 100), shown)
-}
-
-test "the rules hold for a filtered list, with up to twenty rows that arrive or move" (seed: u64) {
-  var rng = random.new(seed)
-  (all, kept) = drawn_filtering(edit rng, 100)
-  shown = with_strays(edit rng, kept, all, 20)
-  expect_rules(all, shown)
-  expect_rules(shown, all)
-}
-
-test "deleting a row doesn't pass its selection to its twin" {
-  (before, after, steps) = ("a1 a2 b", "a2 b", [remove(0, 1)])
-  expect_changes(before, after, View { selection: [0] }, steps, View {})
-  expect_changes(before, after, View { selection: [1] }, steps, View { selection: [0] })
-}
-
-test "deleting rows in several places passes no selection to a twin" {
-  view = View { selection: [4, 0, 2], top: 2 }
-  steps = [remove(3, 1), remove(0, 2)]
-  expect_changes("a1 b a2 c a3 d", "a2 a3 d", view, steps, View { selection: [1, 0], top: 0 })
-}
-
-test "a twin that's added above a row takes neither its selection nor the top" {
-  view = View { selection: [0], top: 0 }
-  expect_changes("a1 b", "a2 a1 b", view, [insert(0, 1)], View { selection: [1], top: 1 })
-}
-
-test "a block is removed in one step, even if it has a copy of the row after it" {
-  expect_changes("x q s r s t", "x s t", View { selection: [1, 2, 3] }, [remove(1, 3)], View {})
-}
-
-test "a block with a copy of the row after it is removed in one step, even if contents change too" {
-  steps = [remove(1, 3), refresh(2, 1)]
-  expect_changes("x q s r s t", "x s t1", View { top: 4 }, steps, View { top: 1 })
-}
-
-test "a log's first line moves to its end if the same message arrives, but not if lines have ids" {
-  view = View { selection: [0], top: 0 }
-  moved = [move(0, 2, 1), refresh(2, 1)]
-  expect_changes("a1 b c", "b c a2", view, moved, View { selection: [2], top: 2 })
-  expect_changes("a1 b c", "b c d", view, [remove(0, 1), insert(2, 1)], View { top: 0 })
-}
-
-// Going from `all` to `shown`, which is some of its rows, only removes, and going back only
-// inserts.
-fn expect_twins_told_apart(all: [Row], shown: [Row]) {
-  is_one_block = any at in 0..=shown.size {
-    all[..at] == shown[..at] and all[at + all.size - shown.size..] == shown[at..]
-  }
-
-  for hashing in Hashing.all {
-    for (before, after) in [(all, shown), (shown, all)] {
-      view = View { selection: List.filled_by(before.size, i => i) }
-      Changes { steps, view: new_view } = changes_between(before, after, view, hashing)
-      expect steps.all(step => if before == all { step is :remove(_) } else { step is :insert(_) })
-      if is_one_block { expect steps.size == Int(all != shown) }
-
-      // Each row that's still selected looks as it did.
-      expect new_view.selection.map(j => after[j]) == shown
-      screen = apply(steps, before, after)
-      for j in new_view.selection { expect screen[j].old_row.map(i => before[i]) == after[j] }
-    }
-  }
-}
-
-test "twins are told apart, whichever rows a short list loses or gains" {
-  for all in all_lists("a a1 b", 5) {
-    for chosen in 0..1 << all.size {
-      kept = List.filled_by(all.size, i => i).filter(i => ((chosen >> i) & 1) == 1)
-      expect_twins_told_apart(all, kept.map(i => all[i]))
-    }
-  }
-}
-
-test "twins are told apart, whichever rows a longer list loses or gains, in one block or many" (
-  seed: u64,
-) {
-  var rng = random.new(seed)
-  (all, shown) = drawn_filtering(edit rng, 100)
-  expect_twins_told_apart(all, shown)
-
-  at = rng.below(all.size + 1)
-  expect_twins_told_apart(all, all[..at] + all[at + rng.below(all.size - at + 1)..])
-}
-
 test "a row that's selected twice is still selected twice, in the order given" {
   expect view_after("abcde", "xabcde", View { selection: [3, 1, 3], top: 0 })
     == View { selection: [4, 2, 4], top: 1 }
-}
-
-test "one change can take all four kinds of step, and carry the whole view" {
-  expect_changes(
-    "a b c d e f",
-    "f1 a b x c e1",
-    View { selection: [3, 5, 4], top: 3, focus: :row(3), height: 2 },
-    [remove(3, 1), move(4, 0, 1), insert(3, 1), refresh(0, 1), refresh(5, 1)],
-    View { selection: [0, 5], top: 4, focus: :row(5), height: 2 },
-  )
 }
 
 test "a removed row passes on its focus, but not its selection" {

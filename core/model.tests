@@ -16,6 +16,11 @@ pub fn most_in_order<T: Equal>(before: [T], after: [T]) -> Int {
   above[after.size]
 }
 
+// Whether one list is the other with rows taken out.
+pub fn is_filtered<T: Equal>(before: [T], after: [T]) -> Bool {
+  before.size != after.size and most_in_order(before, after) == min(before.size, after.size)
+}
+
 // Every word of up to `longest` letters. In the tests, each letter is a row's identity.
 pub fn all_words(letters: Str, longest: Size) -> List<Text> {
   var words: List<Text> = [""], at = 0
