@@ -1,8 +1,10 @@
+import ../tests/support/rows { rows_of }
 import ./matching { matching_of }
 
-// Each letter is a row, and a capital is the same row with other contents.
 fn steps_between(before: Str, after: Str) -> List<Step> {
-  steps_for(matching_of(before.lower_ascii(), after.lower_ascii()), (i, j) => before[i] == after[j])
+  (old_list, new_list) = (rows_of(before), rows_of(after))
+  matching = matching_of(old_list.map(row => u8(row.id)), new_list.map(row => u8(row.id)))
+  steps_for(matching, (i, j) => old_list[i] == new_list[j])
 }
 
 pub fn remove(at: Size, count: Size) -> Step { :remove(Rows { at, count }) }
@@ -26,8 +28,8 @@ test "neighbors are inserted together, from the top down" {
 }
 
 test "neighbors are refreshed together, even if one of them moved" {
-  expect steps_between("abcde", "aBCdE") == [refresh(1, 2), refresh(4, 1)]
-  expect steps_between("abcd", "DAbc") == [move(3, 0, 1), refresh(0, 2)]
+  expect steps_between("a b c d e", "a b1 c1 d e1") == [refresh(1, 2), refresh(4, 1)]
+  expect steps_between("a b c d", "d1 a1 b c") == [move(3, 0, 1), refresh(0, 2)]
 }
 
 test "a block moves in one step, up or down" {

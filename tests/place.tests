@@ -28,15 +28,29 @@ fn focus_after(before: Str, after: Str, focus: Int) -> Focus {
 }
 
 test focus_after {
+  // The focus stays on its row, even if that moves.
+  "abc", "xyabc", 0          => :row(2)
+  "abcd", "dabc", 3          => :row(0)
   // A removed row's neighbors are still together, so the focus goes with them.
   "abcdefgh", "aefghbd", 2   => :row(6)
   "abcdefgh", "aefghdxyb", 2 => :row(7)
   "abcdefgh", "abxydefgh", 2 => :row(2)
   "abcdefgh", "afghbe", 2    => :row(5)
+  "abcd", "acd", 1           => :row(1)
+  "abcd", "axyd", 1          => :row(1)
   // They're parted, or one is missing, so it passes to the row's old place.
   "abcdefgh", "adefghb", 2   => :row(1)
   "abcdefgh", "defghb", 0    => :row(0)
   "abcdefgh", "gabcde", 7    => :row(5)
+  "abcde", "adeb", 2         => :row(1)
+  "abcd", "ab", 3            => :row(1)
+  "abc", "xyz", 2            => :row(0)
+  // There's nothing to focus.
+  "abc", "", 2               => :nowhere
+}
+
+test "a view without a focus doesn't gain one" {
+  expect view_after(each("abc", ""), "abc", View {}).focus == :nowhere
 }
 
 test "a removed top row keeps its old place, though the focus goes with its neighbors" {
@@ -75,6 +89,30 @@ test "a removed focus stays by its neighbors, wherever they go and whatever come
 }
 
 // ---- The top ----
+
+fn top_after(before: Str, after: Str, top: Int) -> Int {
+  view_after(before, after, View { top }).top
+}
+
+test top_after {
+  // The top row is still there.
+  "abc", "xyabc", 0  => 2
+  "abcd", "dabc", 3  => 0
+  // The row after the nearest one above that stayed takes over, however it came there.
+  "abcd", "acd", 1   => 1
+  "abcd", "axyd", 1  => 1
+  "abcde", "dabe", 2 => 3
+  "abcd", "abxy", 2  => 2
+  // A row above it that moved doesn't count.
+  "abcde", "adeb", 2 => 1
+  // No row follows that one, or none above stayed.
+  "abcd", "ab", 3    => 1
+  "abc", "xyz", 2    => 0
+  "abcd", "xcda", 1  => 0
+  // One list is empty.
+  "abc", "", 2       => 0
+  "", "abc", 0       => 0
+}
 
 test "replacing every row but the footer leaves the view at the first row" {
   steps = [remove(0, 3), insert(0, 3)]

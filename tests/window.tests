@@ -12,11 +12,11 @@ import ./support/screen_model {
 
 // ---- Keeping the visible rows ----
 
-fn top_after(before: Str, after: Str, top: Int, height: Int) -> Int {
+fn window_top_after(before: Str, after: Str, top: Int, height: Int) -> Int {
   view_after(before, after, View { top, height }).top
 }
 
-test top_after {
+test window_top_after {
   // With a height, the window doesn't go with one row that's bumped to the front.
   "abcdefghij", "fabcdeghij", 5, 3    => 6
   "abcdefghij", "fabcdeghij", 5, 0    => 0
