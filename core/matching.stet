@@ -3,7 +3,7 @@
 import ./ask { SameRow }
 import ./promises { is_next_top, skips_no_row }
 import ./region { Point }
-import ./search { Run, are_in_order, rows_in }
+import ./runs { Run, are_in_order, rows_in }
 import ./window_promises { has_neighbors_together, is_between_neighbors }
 
 part lemmas/matching

@@ -2,39 +2,11 @@
 
 import ./ask { SameRow }
 import ./hash_index { HashIndex }
-import ./longest {
-  between, can_keep_shorter, is_next_pair, longest, loses_nothing, pairs_add_up, places_can_stay,
-}
+import ./longest { between, can_keep_shorter, longest, loses_nothing, places_can_stay }
 import ./myers { Band, edit_loses_nothing }
 import ./promises { hashes_agree, holds_shorter }
 import ./region { Point, Region, Split }
-
-// Rows that follow one another in both lists.
-pub data Run { start: Point, size: Size }
-
-pub spec fn Run.ends_by(self, point: Point) -> Bool {
-  @start.old_row + @size <= point.old_row and @start.new_row + @size <= point.new_row
-}
-
-// The runs go down both lists, as far as `end` at most. The claims keep this apart from `matches`,
-// because it holds even for a callback that changes its answers.
-pub spec fn are_in_order(runs: [Run], end: Point) -> Bool {
-  (every run in runs { run.ends_by(end) })
-    and every k in 1..runs.size { runs[k - 1].ends_by(runs[k].start) }
-}
-
-pub spec fn Run.pairs(self, old_row: Int, new_row: Int) -> Bool {
-  0 <= new_row - @start.new_row < @size and old_row - @start.old_row == new_row - @start.new_row
-}
-
-pub spec fn Run.matches(self, same_row: SameRow) -> Bool {
-  every j in @start.new_row..@start.new_row + @size {
-    i = j - @start.new_row + @start.old_row
-    i <= 1 << 56 and j <= 1 << 56 and same_row(i, j)
-  }
-}
-
-pub spec fn rows_in(runs: [Run]) -> Int { runs.sum(run => run.size) }
+import ./runs { Run, add_run, are_in_order, common_head, rows_in, trimmed }
 
 // Returns a longest common subsequence of the two lists, from top to bottom.
 pub fn rows_in_order(
@@ -275,13 +247,6 @@ fn collect(
   add_run(edit runs, to, region.to)
 }
 
-// Adds the rows between two points, if there are any.
-fn add_run(edit runs: List<Run>, from: Point, to: Point) {
-  if from != to {
-    runs.push(Run { start: from, size: to.old_row - from.old_row })
-  }
-}
-
 // Roughly what the hash index spends on a row or a pair, in steps of Myers' algorithm. This only
 // affects the speed.
 const index_cost = 2
@@ -313,62 +278,4 @@ fn split(
   }
 
   index.split(region, same_row)
-}
-
-// What's left of a region without the rows that match at its top and at its bottom.
-fn trimmed(region: Region, same_row: SameRow) -> Region {
-  claim region.contains(result)
-
-  from = region.from.down(common_head(region, same_row))
-  Region { from, to: region.to.up(common_tail(Region { from, to: region.to }, same_row)) }
-}
-
-fn common_head(region: Region, same_row: SameRow) -> Size {
-  claim result <= min(region.old_size(), region.new_size())
-  claim Run { start: region.from, size: result }.matches(same_row)
-  claim result == min(region.old_size(), region.new_size())
-    or not is_next_pair(region, :top, result, result, same_row)
-  claim between(region.from, region.to, same_row)
-      == result + between(region.from.down(result), region.to, same_row) by {
-    pairs_add_up(
-      region,
-      :bottom,
-      region.old_size() - result,
-      region.new_size() - result,
-      0,
-      result,
-      same_row,
-    )
-  }
-
-  room = min(region.old_size(), region.new_size())
-  var size: Size = 0
-  while size < room and region.matches(:top, size, size, same_row) { size += 1 }
-
-  size
-}
-
-fn common_tail(region: Region, same_row: SameRow) -> Size {
-  claim result <= min(region.old_size(), region.new_size())
-  claim Run { start: region.to.up(result), size: result }.matches(same_row)
-  claim result == min(region.old_size(), region.new_size())
-    or not is_next_pair(region, :bottom, result, result, same_row)
-  claim between(region.from, region.to, same_row)
-      == result + between(region.from, region.to.up(result), same_row) by {
-    pairs_add_up(
-      region,
-      :top,
-      region.old_size() - result,
-      region.new_size() - result,
-      0,
-      result,
-      same_row,
-    )
-  }
-
-  room = min(region.old_size(), region.new_size())
-  var size: Size = 0
-  while size < room and region.matches(:bottom, size, size, same_row) { size += 1 }
-
-  size
 }
