@@ -3,7 +3,12 @@
 // but only those with a few *strays*, which are rows of the shorter stretch that don't stay. It
 // takes one pass for each stray, however many rows of the longer stretch a path *skips*.
 
-part of myers
+import ./ask { SameRow }
+import ./longest { between, grows, is_next_pair }
+import ./paths { Edits, keeps_most, keeps_up_to }
+import ./region { Point, Region }
+
+part lemmas/band
 
 // What paths from the bottom of a region keep.
 pub type Band {

@@ -3,12 +3,11 @@
 // until two of them meet.
 
 import ./ask { SameRow }
-import ./longest {
-  between, beyond, grows, is_next_pair, loses_nothing, near, pairs_add_up, steps_back,
-}
+import ./longest { between, beyond, is_next_pair, loses_nothing, near, steps_back }
+import ./paths { Edits, keeps_most, keeps_up_to }
 import ./region { End, Point, Region, Split }
 
-part band, lemmas/band, lemmas/myers
+part lemmas/myers
 
 // The furthest that paths from one end of a region get with a given number of edits.
 type Frontier {
@@ -104,37 +103,6 @@ inline fn Frontier.advance(edit self, region: Region, end: End, same_row: SameRo
     @kept[inserted] =
       edits.furthest(region, end, @kept[inserted], @kept[max(inserted - 1, 0)], same_row)
   }
-}
-
-// The edits of one path.
-data Edits { removed: Int, inserted: Int }
-
-// The most rows that a path with these edits keeps, given those with one edit less.
-inline fn Edits.furthest(
-  self,
-  region: Region,
-  end: End,
-  before_removal: Size,
-  before_insertion: Size,
-  same_row: SameRow,
-) -> Size {
-  claim if follows(region, end, @removed, @inserted, before_removal, before_insertion, same_row) {
-    keeps_most(region, end, @removed, @inserted, result, same_row)
-  } by {
-    slide_keeps_most(
-      region, end, @removed, @inserted, before_removal, before_insertion, result, same_row,
-    )
-  }
-
-  room = min(region.old_size() - @removed, region.new_size() - @inserted)
-
-  // The new edit is a removal or an insertion. At the region's edge, it takes a kept row's place.
-  var kept = min(max(before_removal, before_insertion), room)
-  while kept < room and region.matches(end, @removed + kept, @inserted + kept, same_row) {
-    kept += 1
-  }
-
-  kept
 }
 
 // Returns the end of a forward path that has reached or passed a backward one on its diagonal.

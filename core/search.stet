@@ -1,9 +1,10 @@
 // Finds as many rows as possible that are in the same order in both lists.
 
 import ./ask { SameRow }
+import ./band { Band, edit_loses_nothing }
 import ./hash_index { HashIndex }
 import ./longest { between, can_keep_shorter, longest, loses_nothing, places_can_stay }
-import ./myers { Band, edit_loses_nothing }
+import ./myers
 import ./promises { hashes_agree, holds_shorter }
 import ./region { Point, Region, Split }
 import ./runs { Run, add_run, are_in_order, common_head, rows_in, trimmed }

@@ -1,4 +1,4 @@
-part of myers
+part of band
 
 pub spec fn Band.is_empty(self) -> Bool { @kept.size == 0 }
 
