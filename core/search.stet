@@ -1,13 +1,13 @@
 // Finds as many rows as possible that are in the same order in both lists.
 
 import ./ask { SameRow }
-import ./band { Band, edit_loses_nothing }
+import ./band { most_strays }
 import ./hash_index { HashIndex }
-import ./longest { between, can_keep_shorter, longest, loses_nothing, places_can_stay }
+import ./longest { between, longest, loses_nothing, places_can_stay }
 import ./myers
 import ./promises { hashes_agree, holds_shorter }
 import ./region { Point, Region, Split }
-import ./runs { Run, add_run, are_in_order, common_head, rows_in, trimmed }
+import ./runs { Run, add_run, are_in_order, rows_in, trimmed }
 
 // Returns a longest common subsequence of the two lists, from top to bottom.
 pub fn rows_in_order(
@@ -36,9 +36,9 @@ pub fn rows_in_order(
 
   // Myers' algorithm is slow on a filtered list, even with a few other changes, and hashes don't
   // help among duplicates.
-  is_done = keep_shorter(edit runs, inner, same_row)
+  is_done = band.keep_all_of_shorter(edit runs, inner, same_row)
     or (suits_band(inner, edit index, old_hash, new_hash, same_row)
-      and keep_most_of_shorter(edit runs, inner, same_row))
+      and band.keep_most_of_shorter(edit runs, inner, same_row))
   if not is_done {
     collect(edit runs, inner, edit index, old_hash, new_hash, same_row)
   }
@@ -66,28 +66,10 @@ pub fn shorter_in_order(old_size: Size, new_size: Size, same_row: SameRow) -> Li
   inner = trimmed(whole, same_row)
   var runs = List<Run>()
   add_run(edit runs, whole.from, inner.from)
-  if not keep_shorter(edit runs, inner, same_row) { return none }
+  if not band.keep_all_of_shorter(edit runs, inner, same_row) { return none }
   add_run(edit runs, inner.to, whole.to)
   runs
 }
-
-// Adds runs that keep every row of a region's shorter stretch, in one pass down both. If the longer
-// one doesn't have them all in order, it adds nothing and returns false.
-fn keep_shorter(edit runs: List<Run>, region: Region, same_row: SameRow) -> Bool {
-  claim if can_keep_shorter(region, same_row) { result }
-  claim if result { rows_in(runs) == rows_in(old runs) + region.shorter_size() }
-  claim if not result { runs == old runs }
-  claim if are_in_order(old runs, region.from) { are_in_order(runs, region.to) }
-  claim if every run in old runs { run.matches(same_row) } {
-    every run in runs { run.matches(same_row) }
-  }
-
-  keep_along(edit runs, Band.empty(region), region.shorter_size(), same_row)
-}
-
-// How many rows of the shorter list may be out of order or missing from the longer one, in a change
-// that's sure to be quick.
-const most_strays = 10
 
 // Whether to search a band, which passes over the spare rows once for each stray that it allows.
 // That's all wasted on a change that has more strays. This only affects the speed.
@@ -110,100 +92,6 @@ fn suits_band(
   index = HashIndex(region, old_hash, new_hash)
   index_cost * index.pairs(region) > band_cost
     or region.shorter_size() - index.most_kept(region, same_row) <= most_strays
-}
-
-// Adds the runs of a region, if all but a few rows of its shorter stretch can stay in order.
-// Otherwise it adds nothing and returns false.
-fn keep_most_of_shorter(edit runs: List<Run>, region: Region, same_row: SameRow) -> Bool {
-  spec most_kept = between(region.from, region.to, same_row)
-
-  claim if most_kept >= region.shorter_size() - most_strays { result }
-  claim if result { rows_in(runs) == rows_in(old runs) + most_kept }
-  claim if not result { runs == old runs }
-  claim if are_in_order(old runs, region.from) { are_in_order(runs, region.to) }
-  claim if every run in old runs { run.matches(same_row) } {
-    every run in runs { run.matches(same_row) }
-  }
-
-  var band = Band.empty(region)
-  rows = band.search(most_strays, same_row) else return false
-  keep_along(edit runs, band, rows, same_row)
-}
-
-// Adds runs that keep this many rows of a band's region, in one pass down both stretches. If it
-// finds no way to, it adds nothing and returns false.
-fn keep_along(edit runs: List<Run>, band: Band, rows: Size, same_row: SameRow) -> Bool {
-  proved require band.covers(band.region, rows)
-  claim if band.leads_through(band.region, rows, same_row) { result }
-  claim if result { rows_in(runs) == rows_in(old runs) + rows }
-  claim if not result { runs == old runs }
-  claim if are_in_order(old runs, band.region.from) { are_in_order(runs, band.region.to) }
-  claim if every run in old runs { run.matches(same_row) } {
-    every run in runs { run.matches(same_row) }
-  }
-
-  var scan = Scan { runs, rest: band.region, to_keep: rows }
-  if not scan.finish(band, same_row) { return false }
-  runs = scan.runs
-  true
-}
-
-// The runs that a pass down both lists has found, the rows that it has yet to reach, and how many
-// of those it has to keep.
-type Scan { runs: List<Run>, rest: Region, to_keep: Size }
-
-spec fn Scan.most_kept(self) -> Int { rows_in(@runs) + @to_keep }
-
-spec fn Scan.is_inside(self, band: Band) -> Bool { band.covers(@rest, @to_keep) }
-
-spec fn Scan.can_finish(self, band: Band, same_row: SameRow) -> Bool {
-  band.leads_through(@rest, @to_keep, same_row)
-}
-
-fn Scan.finish(edit self, band: Band, same_row: SameRow) -> Bool {
-  proved require @is_inside(band)
-
-  // The prover infers the loop's invariants from these claims (see AGENTS.md).
-  claim if (old self).can_finish(band, same_row) { result and @can_finish(band, same_row) }
-  claim @most_kept() == (old self).most_kept() and @is_inside(band)
-  claim if result { @to_keep == 0 }
-  claim if are_in_order(old @runs, old @rest.from) { are_in_order(@runs, @rest.from) }
-  claim if every run in old @runs { run.matches(same_row) } {
-    every run in @runs { run.matches(same_row) }
-  }
-
-  while @to_keep > 0 {
-    if not @advance(band, same_row) { return false }
-  }
-
-  true
-}
-
-// Keeps the rows that match, and then passes over the row that the band chooses. Returns false if
-// there's none to spare.
-fn Scan.advance(edit self, band: Band, same_row: SameRow) -> Bool {
-  proved require @is_inside(band)
-  claim if (old self).can_finish(band, same_row) { result and @can_finish(band, same_row) } by {
-    after_head = Region { ..@rest, from: (old @rest).from.down(old @to_keep - @to_keep) }
-    if @to_keep > 0 { edit_loses_nothing(band, after_head, @to_keep, same_row) }
-  }
-
-  claim @most_kept() == (old self).most_kept() and @is_inside(band)
-  claim if are_in_order(old @runs, old @rest.from) { are_in_order(@runs, @rest.from) }
-  claim if every run in old @runs { run.matches(same_row) } {
-    every run in @runs { run.matches(same_row) }
-  }
-
-  // No more rows match than are left to keep, unless the callback has changed its answers.
-  kept = min(common_head(@rest, same_row), @to_keep)
-  next = @rest.from.down(kept)
-  add_run(edit @runs, @rest.from, next)
-  @rest.from = next
-  @to_keep -= kept
-
-  if @to_keep == 0 { return true }
-  @rest.from = band.past_edit(@rest, @to_keep) else return false
-  true
 }
 
 // Adds the runs of one region, which lies below those that were found so far.

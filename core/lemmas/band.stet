@@ -1,6 +1,6 @@
 part of band
 
-pub spec fn Band.is_empty(self) -> Bool { @kept.size == 0 }
+spec fn Band.is_empty(self) -> Bool { @kept.size == 0 }
 
 spec fn edits_with(region: Region, strays: Int, skips: Int) -> (Int, Int) {
   if region.is_old_shorter() { (strays, skips) } else { (skips, strays) }
@@ -24,7 +24,7 @@ spec fn Band.is_right(self, same_row: SameRow) -> Bool {
 }
 
 // Each pass went as far as a path with the most strays could.
-spec fn Band.has_room(self, most_strays: Size) -> Bool {
+spec fn Band.has_room(self) -> Bool {
   every kept in @kept { kept.size == most_skips(@region, most_strays) + 1 }
 }
 
@@ -36,7 +36,7 @@ spec fn Band.falls_short(self, same_row: SameRow) -> Bool {
 
 // This is what's left of the region, and the band has the paths that keep this many rows of it. The
 // claims keep this apart from `leads_through`, because it holds whatever the callback answers.
-pub spec fn Band.covers(self, rest: Region, rows: Int) -> Bool {
+spec fn Band.has_paths_for(self, rest: Region, rows: Int) -> Bool {
   (removed, inserted) = (rest.old_size() - rows, rest.new_size() - rows)
   (strays, skips) = if @region.is_old_shorter() { (removed, inserted) } else { (inserted, removed) }
   @region.contains(rest)
@@ -47,7 +47,7 @@ pub spec fn Band.covers(self, rest: Region, rows: Int) -> Bool {
 }
 
 // Exactly this many rows can stay in what's left of the region, and the band is right about how.
-pub spec fn Band.leads_through(self, rest: Region, rows: Int, same_row: SameRow) -> Bool {
+spec fn Band.leads_through(self, rest: Region, rows: Int, same_row: SameRow) -> Bool {
   @is_right(same_row) and between(rest.from, rest.to, same_row) == rows
 }
 
@@ -66,8 +66,8 @@ proof fn band_decides(band: Band, same_row: SameRow) {
 }
 
 // If the first rows differ, passing over the one that the band chooses loses nothing.
-pub proof fn edit_loses_nothing(band: Band, rest: Region, rows: Size, same_row: SameRow) {
-  require band.leads_through(rest, rows, same_row), band.covers(rest, rows), rows > 0
+proof fn edit_loses_nothing(band: Band, rest: Region, rows: Size, same_row: SameRow) {
+  require band.leads_through(rest, rows, same_row), band.has_paths_for(rest, rows), rows > 0
   require not is_next_pair(rest, :top, 0, 0, same_row)
   claim band.past_edit(rest, rows) is some(point) and between(point, rest.to, same_row) == rows
 
