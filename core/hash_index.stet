@@ -11,6 +11,10 @@ import ./region { End, Point, Region, Split }
 
 part lemmas/hash_groups, lemmas/hash_split
 
+// Roughly what the hash index spends on a row or a pair, in steps of Myers' algorithm. This only
+// affects the speed.
+pub const index_cost = 2
+
 // For each new row of a region, the old rows there that have its hash.
 pub type HashIndex {
   region: Region = Region.whole(0, 0),
