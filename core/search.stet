@@ -1,9 +1,17 @@
-// Finds as many rows as possible that are in the same order in both lists.
+// Finds as many rows as possible that are in the same order in both lists. This module only chooses
+// the search. Past the rows that match at the two ends, it tries these in turn:
+//
+// 1. One pass, which is enough if every row of the shorter list can stay, as in a filter.
+// 2. A band (band.stet), which is enough if all but a few can. Those few are called strays.
+// 3. Splitting (splitting.stet), which suits any change, by Myers' algorithm or the hash index.
+//
+// The first two are there because Myers' algorithm is slow on a filtered list, and hashes don't
+// help among duplicates. Each keeps as many rows, but they may break ties differently.
 
 import ./ask { SameRow }
 import ./band { most_strays }
 import ./hash_index { HashIndex, index_cost }
-import ./longest { between, longest, places_can_stay }
+import ./longest { longest, places_can_stay }
 import ./promises { hashes_agree, holds_shorter }
 import ./region { Point, Region }
 import ./runs { Run, add_run, are_in_order, rows_in, trimmed }
@@ -31,18 +39,9 @@ pub fn rows_in_order(
 
   whole = Region.whole(old_size, new_size)
   inner = trimmed(whole, same_row)
-  var runs = List<Run>(), index = HashIndex.empty()
+  var runs = List<Run>()
   add_run(edit runs, whole.from, inner.from)
-
-  // Myers' algorithm is slow on a filtered list, even with a few other changes, and hashes don't
-  // help among duplicates.
-  is_done = band.keep_all_of_shorter(edit runs, inner, same_row)
-    or (suits_band(inner, edit index, old_hash, new_hash, same_row)
-      and band.keep_most_of_shorter(edit runs, inner, same_row))
-  if not is_done {
-    splitting.collect(edit runs, inner, edit index, old_hash, new_hash, same_row)
-  }
-
+  keep_most(edit runs, inner, old_hash, new_hash, same_row)
   add_run(edit runs, inner.to, whole.to)
   runs
 }
@@ -71,25 +70,51 @@ pub fn shorter_in_order(old_size: Size, new_size: Size, same_row: SameRow) -> Li
   runs
 }
 
-// Whether to search a band, which passes over the spare rows once for each stray that it allows.
-// That's all wasted on a change that has more strays. This only affects the speed.
-fn suits_band(
+// Adds the runs of a region, by the first of the three searches that succeeds.
+fn keep_most(
+  edit runs: List<Run>,
   region: Region,
-  edit index: HashIndex,
   old_hash: fn(Size) -> u64,
   new_hash: fn(Size) -> u64,
   same_row: SameRow,
-) -> Bool {
-  claim if (old index).is_complete(old_hash, new_hash) { index.is_complete(old_hash, new_hash) }
+) {
+  if band.keep_all_of_shorter(edit runs, region, same_row) { return }
 
-  // If either is this small, a few strays leave Myers' algorithm only a few paths to follow.
-  if min(region.spare_rows(), region.shorter_size()) <= most_strays { return false }
+  var index = HashIndex.empty()
+  tries_band = match band_prospect(region) {
+    :needless => false
+    :cheap => true
+    :costly => {
+      // A change this large would need the index anyway.
+      index = HashIndex(region, old_hash, new_hash)
+      not rules_out_band(index, region, same_row)
+    }
+  }
 
-  band_cost = most_strays * region.spare_rows()
-  if band_cost <= region.shorter_size() { return true }
+  if tries_band and band.keep_most_of_shorter(edit runs, region, same_row) { return }
 
-  // A change this large would need the index anyway, and that may count the strays more cheaply.
-  index = HashIndex(region, old_hash, new_hash)
-  index_cost * index.pairs(region) > band_cost
-    or region.shorter_size() - index.most_kept(region, same_row) <= most_strays
+  splitting.collect(edit runs, region, edit index, old_hash, new_hash, same_row)
+}
+
+// What a region's sizes say about trying a band.
+type BandProspect =
+  // A few strays would leave Myers' algorithm only a few paths to follow.
+  | needless
+  // The longer stretch has so few rows to spare that a band wastes little if it fails.
+  | cheap
+  // A band that fails would waste a lot, so it's worth counting the strays first.
+  | costly
+
+fn band_prospect(region: Region) -> BandProspect {
+  if min(region.spare_rows(), region.shorter_size()) <= most_strays { return :needless }
+  if band_cost(region) <= region.shorter_size() { :cheap } else { :costly }
+}
+
+// A band passes over the spare rows once for each stray that it allows.
+fn band_cost(region: Region) -> Int { most_strays * region.spare_rows() }
+
+// Whether the index can count the strays as cheaply as a band would, and finds too many for one.
+fn rules_out_band(index: HashIndex, region: Region, same_row: SameRow) -> Bool {
+  index_cost * index.pairs(region) <= band_cost(region)
+    and region.shorter_size() - index.most_kept(region, same_row) > most_strays
 }
