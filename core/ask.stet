@@ -5,6 +5,10 @@
 // Whether an old row and a new one have the same identity.
 pub type SameRow = fn(Size, Size) -> Bool
 
+// A list's size is a Size, so each index is below the largest one. A claim's numbers have no limit,
+// so it has to say this of a row before it asks a callback about it.
+pub spec fn is_index(row: Int) -> Bool { 0 <= row < Size.largest() }
+
 pub fn same_row(old_row: Size, new_row: Size, callback: SameRow) -> Bool {
   callback(old_row, new_row)
 }

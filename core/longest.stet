@@ -1,12 +1,12 @@
 // How many rows can stay in order, by the textbook's recurrence, and the facts about it that the
 // searches' proofs share. None of it is built into the library.
 
-import ./ask { SameRow }
+import ./ask { SameRow, is_index }
 import ./promises { holds_shorter }
 import ./region { End, Point, Region, Split }
 
 pub spec fn is_pair(old_row: Int, new_row: Int, same_row: SameRow) -> Bool {
-  0 <= old_row < 1 << 56 and 0 <= new_row < 1 << 56 and same_row(old_row, new_row)
+  is_index(old_row) and is_index(new_row) and same_row(old_row, new_row)
 }
 
 // The length of the longest common subsequence of the old rows in `a..c` and the new rows in

@@ -1,6 +1,6 @@
 // Decides which old row each new row is.
 
-import ./ask { SameRow }
+import ./ask { SameRow, is_index }
 import ./promises { is_next_top, skips_no_row }
 import ./region { Point }
 import ./runs { Run, are_in_order, rows_in }
@@ -284,7 +284,7 @@ spec fn has_all_unpaired(
   old_hash: fn(Size) -> u64,
 ) -> Bool {
   every i in start..destinations.size {
-    if i <= 1 << 56 and destinations[i] is none {
+    if is_index(i) and destinations[i] is none {
       unpaired.get(old_hash(i)) is some(rows) and rows.has(i)
     }
   }

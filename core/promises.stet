@@ -1,7 +1,7 @@
 // The terms of the claims on `compare` and `compare_hashed`. They only speak of the steps, the
 // screen that they lead to and the callbacks' answers, and not of how the library found the steps.
 
-import ./ask { SameRow }
+import ./ask { SameRow, is_index }
 import ./longest { longest }
 import ./screen { Cell, moved_rows, replayed }
 import ./steps { Move, Step }
@@ -24,8 +24,6 @@ pub spec fn shows_new_list(
     }
   }
 }
-
-spec fn is_index(row: Int) -> Bool { 0 <= row < 1 << 56 }
 
 pub spec fn is_removed(cells: [Cell], old_row: Int) -> Bool {
   every cell in cells { not cell.was(old_row) }

@@ -1,7 +1,7 @@
 // Runs of rows that stay in order, which are what every search finds. Those at a region's two ends
 // take no search.
 
-import ./ask { SameRow }
+import ./ask { SameRow, is_index }
 import ./longest { between, is_next_pair, pairs_add_up }
 import ./region { Point, Region }
 
@@ -26,7 +26,7 @@ pub spec fn Run.pairs(self, old_row: Int, new_row: Int) -> Bool {
 pub spec fn Run.matches(self, same_row: SameRow) -> Bool {
   every j in @start.new_row..@start.new_row + @size {
     i = j - @start.new_row + @start.old_row
-    i <= 1 << 56 and j <= 1 << 56 and same_row(i, j)
+    is_index(i) and is_index(j) and same_row(i, j)
   }
 }
 

@@ -93,7 +93,9 @@ fn start_of(end: Size) -> Size {
 fn parent_of(end: Size) -> Int {
   require end > 0
   claim result > end
-  claim if result <= 1 << 56 { start_of(result) <= start_of(end) }
+
+  // The result can be too large for a Size, which is what `start_of` takes.
+  claim if result <= Size.largest() { start_of(result) <= start_of(end) }
 
   (end | (end - 1)) + 1
 }

@@ -25,7 +25,7 @@ proof fn counts_up_to(needed: [Size], old_rows: Int) {
 
 // With enough old rows to reach the match, it can be added to what's kept before it.
 spec fn takes_in(before: [Size], after: [Size], distance: Int) -> Bool {
-  every i in 0..=1 << 56 {
+  every i: Size {
     kept_with(after, i)
       == if i < distance {
         kept_with(before, i)
