@@ -3,19 +3,22 @@
 import ./core/ask
 import ./core/fewest { no_steps_move_fewer }
 import ./core/matching { Matching }
-import ./core/promises {
-  are_ordered_and_grouped, hashes_agree, is_view_of, keeps_place, leaves_most_in_place,
-  moves_fewest, only_loses_or_gains_rows, only_removes_or_inserts, reinserts_nothing,
-  removes_by_old_index, replaces_top, shows_new_list, stayed_rows,
+import ./core/place_promises {
+  is_view_of, keeps_focus, keeps_focus_by_neighbors, keeps_place, replaces_top,
 }
-import ./core/screen { moved_rows, replayed }
+import ./core/screen { kept_rows, moved_rows, replayed, stayed_rows }
 import ./core/search
+import ./core/step_promises {
+  are_ordered_and_grouped, hashes_agree, leaves_most_in_place, moves_fewest,
+  only_loses_or_gains_rows, only_removes_or_inserts, reinserts_nothing, removes_by_old_index,
+  shows_new_list,
+}
 import ./core/steps { Step, steps_for }
 import ./core/twins
 import ./core/view { BadView, View }
 import ./core/window_promises {
-  fills_window, is_window_top, keeps_focus, keeps_focus_by_neighbors, keeps_focus_in_sight,
-  keeps_most_in_sight, kept_rows, never_hides_focus_needlessly, never_scrolls_needlessly,
+  fills_window, is_window_top, keeps_focus_in_sight, keeps_most_in_sight,
+  never_hides_focus_needlessly, never_scrolls_needlessly,
 }
 
 pub data Changes {

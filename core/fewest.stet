@@ -4,11 +4,11 @@
 
 import ./ask { SameRow }
 import ./longest { is_pair, longest }
-import ./promises {
+import ./screen { Cell, applied, moved_rows, picked_up, replayed }
+import ./step_promises {
   could_replace, has_new_identities, kept_count, leaves_most_in_place, moves_fewest,
   new_rows_are_unique, reinserts_nothing,
 }
-import ./screen { Cell, applied, moved_rows, picked_up, replayed }
 import ./steps { Move, Step }
 
 // What some steps have done with the row that's now at one place on the screen.

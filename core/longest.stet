@@ -2,8 +2,8 @@
 // searches' proofs share. None of it is built into the library.
 
 import ./ask { SameRow, is_index }
-import ./promises { holds_shorter }
 import ./region { End, Point, Region, Split }
+import ./step_promises { holds_shorter }
 
 pub spec fn is_pair(old_row: Int, new_row: Int, same_row: SameRow) -> Bool {
   is_index(old_row) and is_index(new_row) and same_row(old_row, new_row)

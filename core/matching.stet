@@ -1,10 +1,9 @@
 // Decides which old row each new row is.
 
 import ./ask { SameRow, is_index }
-import ./promises { is_next_top, skips_no_row }
+import ./place_promises { has_neighbors_together, is_between_neighbors, is_next_top, skips_no_row }
 import ./region { Point }
 import ./runs { Run, are_in_order, rows_in }
-import ./window_promises { has_neighbors_together, is_between_neighbors }
 
 part lemmas/matching
 

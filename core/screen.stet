@@ -79,3 +79,23 @@ spec fn fits(cells: [Cell], at: Int, count: Int) -> Bool {
 pub spec fn Cell.was(self, old_row: Int) -> Bool {
   self is :kept(row) | :refreshed(row, _) and row == old_row
 }
+
+// For each row on the screen, its old index, or -1 if it was inserted.
+pub spec fn kept_rows(cells: [Cell]) -> List<Int> {
+  cells.map(cell => if cell is :kept(i) | :refreshed(i, _) { i } else { -1 })
+}
+
+// The same, with -1 for a row that moved too.
+pub spec fn stayed_rows(cells: [Cell], moved: [Cell]) -> List<Int> {
+  cells.map(cell => {
+    if cell is :kept(i) | :refreshed(i, _) and not (any other in moved { other.was(i) }) {
+      i
+    } else {
+      -1
+    }
+  })
+}
+
+pub spec fn is_removed(cells: [Cell], old_row: Int) -> Bool {
+  every cell in cells { not cell.was(old_row) }
+}

@@ -12,10 +12,10 @@ import ./ask { SameRow }
 import ./band { most_strays }
 import ./hash_index { HashIndex, index_cost }
 import ./longest { longest, places_can_stay }
-import ./promises { hashes_agree, holds_shorter }
 import ./region { Point, Region }
 import ./runs { Run, add_run, are_in_order, rows_in, trimmed }
 import ./splitting
+import ./step_promises { hashes_agree, holds_shorter }
 
 // Returns a longest common subsequence of the two lists, from top to bottom.
 pub fn rows_in_order(

@@ -5,9 +5,9 @@ import ./ask { SameRow }
 import ./hash_index { HashIndex, index_cost }
 import ./longest { between, loses_nothing }
 import ./myers
-import ./promises { hashes_agree }
 import ./region { Region, Split }
 import ./runs { Run, add_run, are_in_order, rows_in, trimmed }
+import ./step_promises { hashes_agree }
 
 // Adds the runs of one region, which lies below those that were found so far. The index may be
 // empty, and is built when it's first needed.

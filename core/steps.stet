@@ -2,13 +2,11 @@
 
 import ./ask
 import ./matching { Matching, Origin }
-import ./promises {
-  are_ordered_and_grouped, kept_count, may_follow, only_removes_or_inserts, removes_by_old_index,
-  stage, stayed_rows,
+import ./screen { Cell, applied, kept_rows, moved_rows, old_rows, replayed, stayed_rows }
+import ./step_promises {
+  are_ordered_and_grouped, kept_count, only_removes_or_inserts, removes_by_old_index, stage,
 }
-import ./screen { Cell, applied, moved_rows, new_rows, old_rows, picked_up, replayed }
 import ./totals { Totals }
-import ./window_promises { kept_rows }
 
 part lemmas/moved, lemmas/order, lemmas/steps
 

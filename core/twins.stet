@@ -2,10 +2,10 @@
 // only added them.
 
 import ./ask { SameRow }
-import ./promises { holds_shorter, only_loses_or_gains_rows }
 import ./region { Point }
 import ./runs { Run, are_in_order, rows_in }
 import ./search
+import ./step_promises { holds_shorter, only_loses_or_gains_rows }
 
 // Takes the runs that were found by identity. If one list is just the other with rows taken out, it
 // returns runs that pair each of its rows with one that has the same contents, and otherwise these.

@@ -1,11 +1,11 @@
 // Carries the user's place from the old list to the new one.
 
 import ./matching { Matching }
-import ./promises { is_next_top, skips_no_row }
+import ./place_promises { is_next_top, keeps_focus, keeps_focus_by_neighbors, skips_no_row }
 import ./window
 import ./window_promises {
-  fills_window, is_window_top, keeps_focus, keeps_focus_by_neighbors, keeps_focus_in_sight,
-  keeps_most_in_sight, never_hides_focus_needlessly, never_scrolls_needlessly,
+  fills_window, is_window_top, keeps_focus_in_sight, keeps_most_in_sight,
+  never_hides_focus_needlessly, never_scrolls_needlessly,
 }
 
 // The user's place in a list.

@@ -1,7 +1,7 @@
 // Chooses the top row of a window whose height is known.
 
 import ./matching { Matching }
-import ./promises { is_next_top }
+import ./place_promises { is_next_top }
 import ./view { Focus, View }
 import ./window_promises {
   in_range, is_best_top, is_unscrolled_top, is_visible, is_window_top, keeps_most_in_sight,

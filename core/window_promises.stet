@@ -1,72 +1,10 @@
-// The terms of the claims about the focus, and about a window with a height.
-//
-// `kept` has each new row's old index, or -1 if it was inserted. `stayed` is the same, but has -1
-// for a row that moved too.
+// The terms of the claims about a window with a height. `kept` and `stayed` are what `kept_rows`
+// and `stayed_rows` give.
 
-import ./promises { is_next_top }
-import ./screen { Cell }
+import ./place_promises { is_next_top }
 import ./view { Focus, View }
 
-pub spec fn kept_rows(cells: [Cell]) -> List<Int> {
-  cells.map(cell => if cell is :kept(i) | :refreshed(i, _) { i } else { -1 })
-}
-
 pub spec fn is_visible(view: View, row: Int) -> Bool { view.top <= row < view.top + view.height }
-
-// The focus is on its row. If that was removed, it's between that row's neighbors if they're still
-// together, and otherwise in its old place. Only an empty list loses it.
-pub spec fn keeps_focus(kept: [Int], stayed: [Int], before: View, after: View) -> Bool {
-  :row(old_focus) = before.focus else return after.focus is :nowhere
-  :row(focus) = after.focus else return kept.size == 0
-  0 <= focus < kept.size
-    and if kept.has(old_focus) {
-      kept[focus] == old_focus
-    } else if has_neighbors_together(kept, old_focus) {
-      is_between_neighbors(kept, old_focus, focus)
-    } else {
-      is_next_top(stayed, old_focus, focus)
-    }
-}
-
-pub spec fn has_neighbors_together(kept: [Int], row: Int) -> Bool {
-  any first in 0..kept.size {
-    any second in 0..kept.size { neighbors_are_together(kept, row, first, second) }
-  }
-}
-
-// This place is one row from the first of a removed row's neighbors toward the second.
-pub spec fn is_between_neighbors(kept: [Int], row: Int, place: Int) -> Bool {
-  every first in 0..kept.size {
-    every second in 0..kept.size {
-      if neighbors_are_together(kept, row, first, second) {
-        place == if first < second { first + 1 } else { first - 1 }
-      }
-    }
-  }
-}
-
-// An old row was removed. The nearest kept row above it is now at `first`, the nearest below it is
-// at `second`, and no other kept row lies between the two.
-pub spec fn neighbors_are_together(kept: [Int], row: Int, first: Int, second: Int) -> Bool {
-  0 <= first < kept.size
-    and 0 <= second < kept.size
-    and 0 <= kept[first] < row < kept[second]
-    and (every other in kept { not kept[first] < other < kept[second] })
-    and every j in min(first, second) + 1..max(first, second) { kept[j] < 0 }
-}
-
-// Whatever the rule is, if the focused row is removed and its neighbors are still together, the
-// focus is between them or on one of them.
-pub spec fn keeps_focus_by_neighbors(kept: [Int], before: View, after: View) -> Bool {
-  :row(old_focus) = before.focus else return true
-  every first in 0..kept.size {
-    every second in 0..kept.size {
-      if neighbors_are_together(kept, old_focus, first, second) {
-        after.focus is :row(focus) and min(first, second) <= focus <= max(first, second)
-      }
-    }
-  }
-}
 
 // The window has no empty line while rows are hidden above it.
 pub spec fn fills_window(view: View, size: Int) -> Bool {

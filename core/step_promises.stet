@@ -1,11 +1,10 @@
-// The terms of the claims on `compare` and `compare_hashed`. They only speak of the steps, the
-// screen that they lead to and the callbacks' answers, and not of how the library found the steps.
+// The terms of the claims about the steps. They only speak of the steps, the screen that they lead
+// to and the callbacks' answers, and not of how the library found the steps.
 
 import ./ask { SameRow, is_index }
 import ./longest { longest }
-import ./screen { Cell, moved_rows, replayed }
+import ./screen { Cell, is_removed, moved_rows, replayed }
 import ./steps { Move, Step }
-import ./view { View }
 
 // The screen is the new list. An old row only stands for a new one with its identity, and it was
 // refreshed, from that row, exactly if their contents differ.
@@ -23,10 +22,6 @@ pub spec fn shows_new_list(
       :inserted(source) => source == j
     }
   }
-}
-
-pub spec fn is_removed(cells: [Cell], old_row: Int) -> Bool {
-  every cell in cells { not cell.was(old_row) }
 }
 
 // No row that was removed has the identity of one that was inserted.
@@ -151,61 +146,6 @@ pub spec fn hashes_agree(
     every j in 0..new_size {
       if same_row(i, j) { old_hash(i) == new_hash(j) }
     }
-  }
-}
-
-pub spec fn is_view_of(view: View, size: Size) -> Bool {
-  (every row in view.selection { 0 <= row < size })
-    and 0 <= view.top < max(size, 1)
-    and (if view.focus is :row(focus) { 0 <= focus < size } else { true })
-    and view.height >= 0
-    and (view.follow is :nothing or view.height > 0)
-}
-
-// A row on the screen is selected exactly if it was before. Without a height, the top row is on top
-// if it's there.
-pub spec fn keeps_place(cells: [Cell], before: View, after: View) -> Bool {
-  every j, cell in cells {
-    after.selection.has(j) == (any i in before.selection { cell.was(i) })
-      and if before.height == 0 and cell.was(before.top) { after.top == j } else { true }
-  }
-}
-
-// Without a height, if the top row was removed, the new top is the one that `is_next_top`
-// describes, and no row is skipped.
-pub spec fn replaces_top(cells: [Cell], moved: [Cell], before: View, after: View) -> Bool {
-  stayed = stayed_rows(cells, moved)
-  before.height != 0
-    or not is_removed(cells, before.top)
-    or (is_next_top(stayed, before.top, after.top) and skips_no_row(stayed, before.top, after.top))
-}
-
-// For each row on the screen, its old index if it stayed, and -1 if it was moved or inserted.
-pub spec fn stayed_rows(cells: [Cell], moved: [Cell]) -> List<Int> {
-  cells.map(cell => {
-    if cell is :kept(i) | :refreshed(i, _) and not (any other in moved { other.was(i) }) {
-      i
-    } else {
-      -1
-    }
-  })
-}
-
-// The new top follows the nearest row above the old top that stayed. It's the first row if there's
-// no such row, and the last if none follows it. Any other row's old place is found the same way.
-pub spec fn is_next_top(stayed: [Int], old_top: Int, top: Int) -> Bool {
-  (top == 0 or any old_row in stayed { 0 <= old_row < old_top }) and every j, old_row in stayed {
-    if 0 <= old_row < old_top and not (any other in stayed { old_row < other < old_top }) {
-      top == min(j + 1, stayed.size - 1)
-    }
-  }
-}
-
-// Whatever the rule is, a row is only hidden above the new top if it's at or above one that stayed
-// and was hidden before. So none of the rows that took the old top's place is.
-pub spec fn skips_no_row(stayed: [Int], old_top: Int, top: Int) -> Bool {
-  every hidden in 0..top {
-    any j in hidden..stayed.size { 0 <= stayed[j] < old_top }
   }
 }
 
