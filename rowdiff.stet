@@ -4,7 +4,7 @@ import ./core/ask
 import ./core/fewest { no_steps_move_fewer }
 import ./core/matching { Matching }
 import ./core/place_promises {
-  is_view_of, keeps_focus, keeps_focus_by_neighbors, keeps_place, replaces_top,
+  is_view_of, keeps_focus, keeps_focus_by_neighbors, keeps_selection, keeps_top,
 }
 import ./core/screen { kept_rows, moved_rows, replayed, stayed_rows }
 import ./core/search
@@ -17,8 +17,8 @@ import ./core/steps { Step, steps_for }
 import ./core/twins
 import ./core/view { BadView, View }
 import ./core/window_promises {
-  fills_window, is_window_top, keeps_focus_in_sight, keeps_most_in_sight,
-  never_hides_focus_needlessly, never_scrolls_needlessly,
+  fills_window, is_window_top, keeps_rows_in_sight, never_hides_focus_needlessly,
+  never_scrolls_needlessly, shows_followed_focus,
 }
 
 pub data Changes {
@@ -61,8 +61,14 @@ export fn compare(
   claim if succeeds {
     replayed(old_size, result.steps) is some(screen)
       and shows_new_list(screen, new_size, same_row, same_contents)
-      and keeps_place(screen, view, result.view)
-      and replaces_top(screen, moved_rows(old_size, result.steps), view, result.view)
+      and keeps_selection(screen, view, result.view)
+      and (view.height > 0
+        or keeps_top(
+          screen,
+          stayed_rows(screen, moved_rows(old_size, result.steps)),
+          view.top,
+          result.view.top,
+        ))
   }
 
   claim if succeeds {
@@ -90,7 +96,7 @@ export fn compare(
 
   claim if succeeds and view.height > 0 and view.follow is :nothing {
     replayed(old_size, result.steps) is some(screen)
-      and keeps_most_in_sight(kept_rows(screen), old_size, view, result.view.top)
+      and keeps_rows_in_sight(kept_rows(screen), old_size, view, result.view.top)
   }
 
   claim if succeeds and view.height > 0 {
@@ -111,7 +117,7 @@ export fn compare(
   }
 
   claim if succeeds { fills_window(result.view, new_size) }
-  claim if succeeds { keeps_focus_in_sight(view, result.view, new_size) }
+  claim if succeeds { shows_followed_focus(view, result.view, new_size) }
 
   claim if succeeds { are_ordered_and_grouped(result.steps) }
   claim if succeeds { removes_by_old_index(old_size, result.steps) }
@@ -160,8 +166,14 @@ export fn compare_hashed(
   claim if succeeds {
     replayed(old_size, result.steps) is some(screen)
       and shows_new_list(screen, new_size, same_row, same_contents)
-      and keeps_place(screen, view, result.view)
-      and replaces_top(screen, moved_rows(old_size, result.steps), view, result.view)
+      and keeps_selection(screen, view, result.view)
+      and (view.height > 0
+        or keeps_top(
+          screen,
+          stayed_rows(screen, moved_rows(old_size, result.steps)),
+          view.top,
+          result.view.top,
+        ))
   }
 
   claim if succeeds {
@@ -189,7 +201,7 @@ export fn compare_hashed(
 
   claim if succeeds and view.height > 0 and view.follow is :nothing {
     replayed(old_size, result.steps) is some(screen)
-      and keeps_most_in_sight(kept_rows(screen), old_size, view, result.view.top)
+      and keeps_rows_in_sight(kept_rows(screen), old_size, view, result.view.top)
   }
 
   claim if succeeds and view.height > 0 {
@@ -210,7 +222,7 @@ export fn compare_hashed(
   }
 
   claim if succeeds { fills_window(result.view, new_size) }
-  claim if succeeds { keeps_focus_in_sight(view, result.view, new_size) }
+  claim if succeeds { shows_followed_focus(view, result.view, new_size) }
 
   claim if succeeds { are_ordered_and_grouped(result.steps) }
   claim if succeeds { removes_by_old_index(old_size, result.steps) }

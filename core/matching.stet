@@ -1,7 +1,7 @@
 // Decides which old row each new row is.
 
 import ./ask { SameRow, is_index }
-import ./place_promises { has_neighbors_together, is_between_neighbors, is_next_top, skips_no_row }
+import ./place_promises { has_neighbors_together, is_between_neighbors, is_old_place, skips_no_row }
 import ./region { Point }
 import ./runs { Run, are_in_order, rows_in }
 
@@ -38,7 +38,7 @@ pub type Matching {
 // The new row that's where an old row used to be, which is just past the rows above it that stayed.
 // A row that moved could take the view anywhere, so it doesn't count.
 pub fn Matching.old_place(self, old_row: Size) -> Size {
-  claim is_next_top(@stayed_rows(), old_row, result)
+  claim is_old_place(@stayed_rows(), old_row, result)
   claim skips_no_row(@stayed_rows(), old_row, result)
   claim result < max(@origins.size, 1)
 

@@ -1,7 +1,7 @@
 // The terms of the claims about the user's place: the selection, the focus, and a top without a
 // height. `kept` and `stayed` are what `kept_rows` and `stayed_rows` give.
 
-import ./screen { Cell, is_removed, stayed_rows }
+import ./screen { Cell, is_removed }
 import ./view { View }
 
 pub spec fn is_view_of(view: View, size: Size) -> Bool {
@@ -12,30 +12,30 @@ pub spec fn is_view_of(view: View, size: Size) -> Bool {
     and (view.follow is :nothing or view.height > 0)
 }
 
-// A row on the screen is selected exactly if it was before. Without a height, the top row is on top
-// if it's there.
-pub spec fn keeps_place(cells: [Cell], before: View, after: View) -> Bool {
+// A row on the screen is selected exactly if it was before.
+pub spec fn keeps_selection(cells: [Cell], before: View, after: View) -> Bool {
   every j, cell in cells {
     after.selection.has(j) == (any i in before.selection { cell.was(i) })
-      and if before.height == 0 and cell.was(before.top) { after.top == j } else { true }
   }
 }
 
-// Without a height, if the top row was removed, the new top is the one that `is_next_top`
-// describes, and no row is skipped.
-pub spec fn replaces_top(cells: [Cell], moved: [Cell], before: View, after: View) -> Bool {
-  stayed = stayed_rows(cells, moved)
-  before.height != 0
-    or not is_removed(cells, before.top)
-    or (is_next_top(stayed, before.top, after.top) and skips_no_row(stayed, before.top, after.top))
+// The top row is still on top. If it was removed, the new top is its old place, and skips no row.
+pub spec fn keeps_top(cells: [Cell], stayed: [Int], old_top: Int, top: Int) -> Bool {
+  if is_removed(cells, old_top) {
+    is_old_place(stayed, old_top, top) and skips_no_row(stayed, old_top, top)
+  } else {
+    every j, cell in cells {
+      if cell.was(old_top) { top == j }
+    }
+  }
 }
 
-// The new top follows the nearest row above the old top that stayed. It's the first row if there's
-// no such row, and the last if none follows it. Any other row's old place is found the same way.
-pub spec fn is_next_top(stayed: [Int], old_top: Int, top: Int) -> Bool {
-  (top == 0 or any old_row in stayed { 0 <= old_row < old_top }) and every j, old_row in stayed {
-    if 0 <= old_row < old_top and not (any other in stayed { old_row < other < old_top }) {
-      top == min(j + 1, stayed.size - 1)
+// This place follows the nearest row that stayed, of those that were above an old row. It's the
+// first row if there's no such row, and the last if none follows it.
+pub spec fn is_old_place(stayed: [Int], row: Int, place: Int) -> Bool {
+  (place == 0 or any above in stayed { 0 <= above < row }) and every j, above in stayed {
+    if 0 <= above < row and not (any other in stayed { above < other < row }) {
+      place == min(j + 1, stayed.size - 1)
     }
   }
 }
@@ -59,7 +59,7 @@ pub spec fn keeps_focus(kept: [Int], stayed: [Int], before: View, after: View) -
     } else if has_neighbors_together(kept, old_focus) {
       is_between_neighbors(kept, old_focus, focus)
     } else {
-      is_next_top(stayed, old_focus, focus)
+      is_old_place(stayed, old_focus, focus)
     }
 }
 

@@ -1,11 +1,11 @@
 // Carries the user's place from the old list to the new one.
 
 import ./matching { Matching }
-import ./place_promises { is_next_top, keeps_focus, keeps_focus_by_neighbors, skips_no_row }
+import ./place_promises { is_old_place, keeps_focus, keeps_focus_by_neighbors, skips_no_row }
 import ./window
 import ./window_promises {
-  fills_window, is_window_top, keeps_focus_in_sight, keeps_most_in_sight,
-  never_hides_focus_needlessly, never_scrolls_needlessly,
+  fills_window, is_window_top, keeps_rows_in_sight, never_hides_focus_needlessly,
+  never_scrolls_needlessly, shows_followed_focus,
 }
 
 // The user's place in a list.
@@ -83,7 +83,7 @@ pub fn View.followed(self, matching: Matching) -> View {
   }
 
   claim if @height == 0 and matching.destinations.get(@top) is not some(some(_)) {
-    is_next_top(matching.stayed_rows(), @top, result.top)
+    is_old_place(matching.stayed_rows(), @top, result.top)
       and skips_no_row(matching.stayed_rows(), @top, result.top)
   }
 
@@ -103,7 +103,7 @@ pub fn View.followed(self, matching: Matching) -> View {
   }
 
   claim if @height > 0 and @follow is :nothing {
-    keeps_most_in_sight(matching.kept_rows(), matching.destinations.size, self, result.top)
+    keeps_rows_in_sight(matching.kept_rows(), matching.destinations.size, self, result.top)
   }
 
   claim if @height > 0 {
@@ -119,7 +119,7 @@ pub fn View.followed(self, matching: Matching) -> View {
 
   claim never_hides_focus_needlessly(matching.kept_rows(), matching.destinations.size, self, result)
   claim fills_window(result, matching.origins.size)
-  claim keeps_focus_in_sight(self, result, matching.origins.size)
+  claim shows_followed_focus(self, result, matching.origins.size)
 
   var selection = List<Int>()
   for row in @selection {

@@ -1,11 +1,11 @@
 // Chooses the top row of a window whose height is known.
 
 import ./matching { Matching }
-import ./place_promises { is_next_top }
+import ./place_promises { is_old_place }
 import ./view { Focus, View }
 import ./window_promises {
-  in_range, is_best_top, is_unscrolled_top, is_visible, is_window_top, keeps_most_in_sight,
-  never_scrolls_needlessly, shown_from, shows_most, shows_rows,
+  in_range, is_best_top, is_unscrolled_top, is_visible, is_window_top, keeps_rows_in_sight,
+  never_scrolls_needlessly, shown_from, shows_over_half, shows_top_row_or_over_half,
 }
 
 part lemmas/window
@@ -21,8 +21,8 @@ pub fn new_top(view: View, new_focus: Focus, matching: Matching) -> Size {
   proved require if new_focus is :row(focus) { 0 <= focus < matching.origins.size }
   claim is_window_top(kept, stayed, old_size, view, new_focus, result)
   claim never_scrolls_needlessly(kept, stayed, old_size, view, new_focus, result)
-  claim if view.follow is :nothing { keeps_most_in_sight(kept, old_size, view, result) } by {
-    finds_most(kept, old_size, view)
+  claim if view.follow is :nothing { keeps_rows_in_sight(kept, old_size, view, result) } by {
+    finds_over_half(kept, old_size, view)
   }
 
   last_top = max(matching.origins.size - view.height, 0)
@@ -86,11 +86,14 @@ fn top_keeping_both(
   proved require last_top == max(kept.size - view.height, 0)
   proved require not unscrolled <= focus < unscrolled + view.height
   claim if result is some(top) {
-    top <= last_top and top <= focus < top + view.height and shows_rows(kept, old_size, view, top)
+    top <= last_top
+      and top <= focus < top + view.height
+      and shows_top_row_or_over_half(kept, old_size, view, top)
   }
 
   claim every other in 0..=last_top {
-    if other <= focus < other + view.height and shows_rows(kept, old_size, view, other) {
+    if other <= focus < other + view.height
+        and shows_top_row_or_over_half(kept, old_size, view, other) {
       result is some(top) and (top - unscrolled).abs() <= (other - unscrolled).abs()
     }
   }
@@ -121,8 +124,8 @@ fn loses_rows(view: View, matching: Matching, top: Size, last_top: Size) -> Bool
   proved require view.top >= 0, view.height > 0
   proved require last_top == max(matching.origins.size - view.height, 0)
   claim result
-      == not keeps_most_in_sight(matching.kept_rows(), matching.destinations.size, view, top) by {
-    finds_most(matching.kept_rows(), matching.destinations.size, view)
+      == not keeps_rows_in_sight(matching.kept_rows(), matching.destinations.size, view, top) by {
+    finds_over_half(matching.kept_rows(), matching.destinations.size, view)
   }
 
   if shows_old_top(view, matching, top) { return false }

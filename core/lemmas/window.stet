@@ -15,13 +15,13 @@ proof fn a_visible_row_does_as_well(kept: [Int], view: View, top: Int) {
 }
 
 // So rules 3 to 5, which only try some of the tops, find most of the rows if any top would.
-proof fn finds_most(kept: [Int], old_size: Int, view: View) {
+proof fn finds_over_half(kept: [Int], old_size: Int, view: View) {
   require view.height > 0, view.top <= old_size
   claim every other in 0..kept.size {
-    if shows_most(kept, old_size, view, other) {
+    if shows_over_half(kept, old_size, view, other) {
       any j, row in kept {
         is_visible(view, row)
-          and shows_most(kept, old_size, view, in_range(j, kept.size, view.height))
+          and shows_over_half(kept, old_size, view, in_range(j, kept.size, view.height))
       }
     }
   } by {
@@ -31,7 +31,7 @@ proof fn finds_most(kept: [Int], old_size: Int, view: View) {
 
 // A row has only one old place.
 proof fn only_one_place(stayed: [Int], row: Int, one: Int, other: Int) {
-  require is_next_top(stayed, row, one), is_next_top(stayed, row, other)
+  require is_old_place(stayed, row, one), is_old_place(stayed, row, other)
   decreases row
   claim one == other
 
@@ -54,7 +54,7 @@ proof fn only_one_top(
 
   prove every one in 0..=kept.size {
     every other in 0..=kept.size {
-      if is_next_top(stayed, view.top, one) and is_next_top(stayed, view.top, other) {
+      if is_old_place(stayed, view.top, one) and is_old_place(stayed, view.top, other) {
         one == other
       }
     }
