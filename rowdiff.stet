@@ -3,23 +3,13 @@
 import ./core/ask
 import ./core/fewest { no_steps_move_fewer }
 import ./core/matching { Matching }
-import ./core/place_promises {
-  is_view_of, keeps_focus, keeps_focus_by_neighbors, keeps_selection, keeps_top,
-}
-import ./core/screen { kept_rows, moved_rows, replayed, stayed_rows }
+import ./core/place_promises { is_view_of, keeps_place_rules }
 import ./core/search
-import ./core/step_promises {
-  are_ordered_and_grouped, hashes_agree, leaves_most_in_place, moves_fewest,
-  only_loses_or_gains_rows, only_removes_or_inserts, reinserts_nothing, removes_by_old_index,
-  shows_new_list,
-}
+import ./core/step_promises { hashes_agree, keeps_step_rules, wastes_no_rows }
 import ./core/steps { Step, steps_for }
 import ./core/twins
 import ./core/view { BadView, View }
-import ./core/window_promises {
-  fills_window, is_window_top, keeps_rows_in_sight, never_hides_focus_needlessly,
-  never_scrolls_needlessly, shows_followed_focus,
-}
+import ./core/window_promises { keeps_window_rules }
 
 pub data Changes {
   // Apply these in order: removals, then moves, then insertions, then refreshes.
@@ -56,86 +46,24 @@ export fn compare(
   same_row: fn(Size, Size) -> Bool,
   same_contents: fn(Size, Size) -> Bool,
 ) -> Changes fails BadView {
+  // A call is refused exactly if its view doesn't fit the old list.
   claim succeeds == is_view_of(view, old_size)
-  claim if succeeds { is_view_of(result.view, new_size) }
+
+  // README.md's rules for the steps, the user's place and a window with a height.
   claim if succeeds {
-    replayed(old_size, result.steps) is some(screen)
-      and shows_new_list(screen, new_size, same_row, same_contents)
-      and keeps_selection(screen, view, result.view)
-      and (view.height > 0
-        or keeps_top(
-          screen,
-          stayed_rows(screen, moved_rows(old_size, result.steps)),
-          view.top,
-          result.view.top,
-        ))
+    keeps_step_rules(old_size, new_size, result.steps, same_row, same_contents)
   }
 
   claim if succeeds {
-    replayed(old_size, result.steps) is some(screen)
-      and keeps_focus(
-        kept_rows(screen),
-        stayed_rows(screen, moved_rows(old_size, result.steps)),
-        view,
-        result.view,
-      )
-      and keeps_focus_by_neighbors(kept_rows(screen), view, result.view)
+    keeps_place_rules(old_size, new_size, result.steps, view, result.view)
   }
 
   claim if succeeds and view.height > 0 {
-    replayed(old_size, result.steps) is some(screen)
-      and is_window_top(
-        kept_rows(screen),
-        stayed_rows(screen, moved_rows(old_size, result.steps)),
-        old_size,
-        view,
-        result.view.focus,
-        result.view.top,
-      )
+    keeps_window_rules(old_size, new_size, result.steps, view, result.view)
   }
 
-  claim if succeeds and view.height > 0 and view.follow is :nothing {
-    replayed(old_size, result.steps) is some(screen)
-      and keeps_rows_in_sight(kept_rows(screen), old_size, view, result.view.top)
-  }
-
-  claim if succeeds and view.height > 0 {
-    replayed(old_size, result.steps) is some(screen)
-      and never_hides_focus_needlessly(kept_rows(screen), old_size, view, result.view)
-      and never_scrolls_needlessly(
-        kept_rows(screen),
-        stayed_rows(screen, moved_rows(old_size, result.steps)),
-        old_size,
-        view,
-        result.view.focus,
-        result.view.top,
-      )
-  }
-
-  claim if succeeds {
-    result.view.height == view.height and result.view.follow == view.follow
-  }
-
-  claim if succeeds { fills_window(result.view, new_size) }
-  claim if succeeds { shows_followed_focus(view, result.view, new_size) }
-
-  claim if succeeds { are_ordered_and_grouped(result.steps) }
-  claim if succeeds { removes_by_old_index(old_size, result.steps) }
-  claim if succeeds {
-    replayed(old_size, result.steps) is some(screen)
-      and reinserts_nothing(screen, old_size, new_size, same_row)
-  }
-
-  claim if succeeds {
-    leaves_most_in_place(old_size, new_size, result.steps, same_row)
-  }
-
-  claim if succeeds { moves_fewest(old_size, new_size, result.steps, same_row) }
-
-  // No row is taken for a twin that looks different, since it would have to be refreshed.
-  claim if succeeds and only_loses_or_gains_rows(old_size, new_size, same_row, same_contents) {
-    only_removes_or_inserts(old_size, new_size, result.steps)
-  }
+  // No row is reinserted, and the fewest move.
+  claim if succeeds { wastes_no_rows(old_size, new_size, result.steps, same_row) }
 
   // The callbacks are only asked about rows that exist, whatever they answer.
   claim before ask.same_row(i, j, _) { i < old_size and j < new_size }
@@ -161,89 +89,27 @@ export fn compare_hashed(
   same_row: fn(Size, Size) -> Bool,
   same_contents: fn(Size, Size) -> Bool,
 ) -> Changes fails BadView {
+  // A call is refused exactly if its view doesn't fit the old list.
   claim succeeds == is_view_of(view, old_size)
-  claim if succeeds { is_view_of(result.view, new_size) }
+
+  // README.md's rules for the steps, the user's place and a window hold whatever the hashes are.
   claim if succeeds {
-    replayed(old_size, result.steps) is some(screen)
-      and shows_new_list(screen, new_size, same_row, same_contents)
-      and keeps_selection(screen, view, result.view)
-      and (view.height > 0
-        or keeps_top(
-          screen,
-          stayed_rows(screen, moved_rows(old_size, result.steps)),
-          view.top,
-          result.view.top,
-        ))
+    keeps_step_rules(old_size, new_size, result.steps, same_row, same_contents)
   }
 
   claim if succeeds {
-    replayed(old_size, result.steps) is some(screen)
-      and keeps_focus(
-        kept_rows(screen),
-        stayed_rows(screen, moved_rows(old_size, result.steps)),
-        view,
-        result.view,
-      )
-      and keeps_focus_by_neighbors(kept_rows(screen), view, result.view)
+    keeps_place_rules(old_size, new_size, result.steps, view, result.view)
   }
 
   claim if succeeds and view.height > 0 {
-    replayed(old_size, result.steps) is some(screen)
-      and is_window_top(
-        kept_rows(screen),
-        stayed_rows(screen, moved_rows(old_size, result.steps)),
-        old_size,
-        view,
-        result.view.focus,
-        result.view.top,
-      )
+    keeps_window_rules(old_size, new_size, result.steps, view, result.view)
   }
 
-  claim if succeeds and view.height > 0 and view.follow is :nothing {
-    replayed(old_size, result.steps) is some(screen)
-      and keeps_rows_in_sight(kept_rows(screen), old_size, view, result.view.top)
-  }
-
-  claim if succeeds and view.height > 0 {
-    replayed(old_size, result.steps) is some(screen)
-      and never_hides_focus_needlessly(kept_rows(screen), old_size, view, result.view)
-      and never_scrolls_needlessly(
-        kept_rows(screen),
-        stayed_rows(screen, moved_rows(old_size, result.steps)),
-        old_size,
-        view,
-        result.view.focus,
-        result.view.top,
-      )
-  }
-
-  claim if succeeds {
-    result.view.height == view.height and result.view.follow == view.follow
-  }
-
-  claim if succeeds { fills_window(result.view, new_size) }
-  claim if succeeds { shows_followed_focus(view, result.view, new_size) }
-
-  claim if succeeds { are_ordered_and_grouped(result.steps) }
-  claim if succeeds { removes_by_old_index(old_size, result.steps) }
+  // No row is reinserted, and the fewest move. Only this claim needs the hashes to agree.
   claim if succeeds and hashes_agree(old_size, new_size, old_hash, new_hash, same_row) {
-    replayed(old_size, result.steps) is some(screen)
-      and reinserts_nothing(screen, old_size, new_size, same_row)
-  }
-
-  claim if succeeds and hashes_agree(old_size, new_size, old_hash, new_hash, same_row) {
-    leaves_most_in_place(old_size, new_size, result.steps, same_row)
-  }
-
-  claim if succeeds and hashes_agree(old_size, new_size, old_hash, new_hash, same_row) {
-    moves_fewest(old_size, new_size, result.steps, same_row)
+    wastes_no_rows(old_size, new_size, result.steps, same_row)
   } by {
     no_steps_move_fewer(old_size, new_size, result.steps, same_row)
-  }
-
-  // No row is taken for a twin that looks different, since it would have to be refreshed.
-  claim if succeeds and only_loses_or_gains_rows(old_size, new_size, same_row, same_contents) {
-    only_removes_or_inserts(old_size, new_size, result.steps)
   }
 
   // The callbacks are only asked about rows that exist, whatever they answer.

@@ -1,8 +1,35 @@
-// The terms of the claims about the user's place: the selection, the focus, and a top without a
-// height. `kept` and `stayed` are what `kept_rows` and `stayed_rows` give.
+// What `compare` and `compare_hashed` claim of the user's place: the selection, the focus, and a
+// top without a height. `kept` and `stayed` are what `kept_rows` and `stayed_rows` give.
 
-import ./screen { Cell, is_removed }
+import ./screen { Cell, is_removed, kept_rows, moved_rows, replayed, stayed_rows }
+import ./steps { Step }
 import ./view { View }
+
+// README.md's rules under "The user's place", by their names there.
+pub spec fn keeps_place_rules(
+  old_size: Size,
+  new_size: Size,
+  steps: [Step],
+  before: View,
+  after: View,
+) -> Bool {
+  screen = replayed(old_size, steps) else return false
+  (kept, stayed) = (kept_rows(screen), stayed_rows(screen, moved_rows(old_size, steps)))
+
+  // The new view.
+  is_view_of(after, new_size)
+    and after.height == before.height
+    and after.follow == before.follow
+    // Selection.
+    and keeps_selection(screen, before, after)
+    // Focus. A removed focus.
+    and keeps_focus(kept, stayed, before, after)
+    and keeps_focus_by_neighbors(kept, before, after)
+    // A top without a height.
+    and (before.height > 0 or keeps_top(screen, stayed, before.top, after.top))
+}
+
+// ---- Their terms ----
 
 pub spec fn is_view_of(view: View, size: Size) -> Bool {
   (every row in view.selection { 0 <= row < size })

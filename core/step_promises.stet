@@ -1,10 +1,48 @@
-// The terms of the claims about the steps. They only speak of the steps, the screen that they lead
-// to and the callbacks' answers, and not of how the library found the steps.
+// What `compare` and `compare_hashed` claim of the steps. It only speaks of the steps, the screen
+// that they lead to and the callbacks' answers, and not of how the library found the steps.
 
 import ./ask { SameRow, is_index }
 import ./longest { longest }
 import ./screen { Cell, is_removed, moved_rows, replayed }
 import ./steps { Move, Step }
+
+// README.md's rules under "The steps", by their names there, apart from those marked †.
+pub spec fn keeps_step_rules(
+  old_size: Size,
+  new_size: Size,
+  steps: [Step],
+  same_row: SameRow,
+  same_contents: fn(Size, Size) -> Bool,
+) -> Bool {
+  screen = replayed(old_size, steps) else return false
+  is_filter = only_loses_or_gains_rows(old_size, new_size, same_row, same_contents)
+
+  // The new list. Refreshes.
+  shows_new_list(screen, new_size, same_row, same_contents)
+    // Order. Grouping.
+    and are_ordered_and_grouped(steps)
+    and removes_by_old_index(old_size, steps)
+    // Filters. No row is taken for a twin that looks different, since it would be refreshed.
+    and (not is_filter or only_removes_or_inserts(old_size, new_size, steps))
+}
+
+// The rules marked †. They're the only ones that need the hashes to agree.
+pub spec fn wastes_no_rows(
+  old_size: Size,
+  new_size: Size,
+  steps: [Step],
+  same_row: SameRow,
+) -> Bool {
+  screen = replayed(old_size, steps) else return false
+
+  // No reinsertion.
+  reinserts_nothing(screen, old_size, new_size, same_row)
+    // Fewest moves.
+    and leaves_most_in_place(old_size, new_size, steps, same_row)
+    and moves_fewest(old_size, new_size, steps, same_row)
+}
+
+// ---- Their terms ----
 
 // The screen is the new list. An old row only stands for a new one with its identity, and it was
 // refreshed, from that row, exactly if their contents differ.

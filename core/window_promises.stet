@@ -1,8 +1,33 @@
-// The terms of the claims about a window with a height. `kept` and `stayed` are what `kept_rows`
-// and `stayed_rows` give.
+// What `compare` and `compare_hashed` claim of a window with a height. `kept` and `stayed` are what
+// `kept_rows` and `stayed_rows` give.
 
 import ./place_promises { is_old_place }
+import ./screen { kept_rows, moved_rows, replayed, stayed_rows }
+import ./steps { Step }
 import ./view { Focus, View }
+
+// README.md's rules under "A window with a height", by their names there.
+pub spec fn keeps_window_rules(
+  old_size: Size,
+  new_size: Size,
+  steps: [Step],
+  before: View,
+  after: View,
+) -> Bool {
+  screen = replayed(old_size, steps) else return false
+  (kept, stayed) = (kept_rows(screen), stayed_rows(screen, moved_rows(old_size, steps)))
+
+  // The first choice of top. The scroll to the focus.
+  is_window_top(kept, stayed, old_size, before, after.focus, after.top)
+    and never_scrolls_needlessly(kept, stayed, old_size, before, after.focus, after.top)
+    // No empty lines.
+    and fills_window(after, new_size)
+    // Rows in sight.
+    and (before.follow is not :nothing or keeps_rows_in_sight(kept, old_size, before, after.top))
+    // Focus in sight.
+    and shows_followed_focus(before, after, new_size)
+    and never_hides_focus_needlessly(kept, old_size, before, after)
+}
 
 // ---- What a window shows ----
 
