@@ -47,24 +47,31 @@ readme_example() {
   awk -v wanted="$1" '/^```/ { shown = /^```c$/ && ++seen == wanted; next } shown' README.md
 }
 
-readme_example 1 > dist/readme_plain.c
-compile_checked dist/readme_plain.c
-dist/readme_plain > dist/readme_plain.txt
-echo "4 steps, top row 3" | diff - dist/readme_plain.txt
+# Builds and runs the example with this number, and compares what it prints with standard input.
+check_example() {
+  program=dist/readme_$1
+  {
+    if [ "$1" != 1 ]; then readme_example 1 | sed '/^int main/,$d'; fi
+    readme_example "$1"
+  } > "$program.c"
+  compile_checked "$program.c"
+  "$program" > "$program.txt"
+  diff - "$program.txt"
+}
 
-{ readme_example 1 | sed '/^int main/,$d'; readme_example 2; } > dist/readme_try.c
-compile_checked dist/readme_try.c
-dist/readme_try > dist/readme_try.txt
-diff - dist/readme_try.txt <<'END'
+check_example 1 <<'END'
+4 steps, top row 3
+END
+
+check_example 2 <<'END'
 4 steps, top row 3
 4 steps, top row 3
 4 steps, top row 3
 END
 
-{ readme_example 1 | sed '/^int main/,$d'; readme_example 3; } > dist/readme_window.c
-compile_checked dist/readme_window.c
-dist/readme_window > dist/readme_window.txt
-echo "top row 5, focus 7" | diff - dist/readme_window.txt
+check_example 3 <<'END'
+top row 5, focus 7
+END
 
 compile hosts/c/bench.c -O2
 dist/bench 1000000
