@@ -1,6 +1,6 @@
 # Notes
 
-README.md defines the terms.
+README.md defines the terms, such as twins, neighbors and a row's old place.
 
 ## Rules that must always hold
 - **The steps.** Applying them in order turns my old list into exactly the new one, even with duplicate identities, and none reaches outside the list. Removals come first, then moves, insertions and refreshes, so I can use a step's `at` as an index into my own two lists.

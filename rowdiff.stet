@@ -46,7 +46,7 @@ export fn compare(
   same_row: fn(Size, Size) -> Bool,
   same_contents: fn(Size, Size) -> Bool,
 ) -> Changes fails BadView {
-  // A call is refused exactly if its view doesn't fit the old list.
+  // Refusals. A call is refused exactly if its view doesn't fit the old list.
   claim succeeds == is_view_of(view, old_size)
 
   // README.md's rules for the steps, the user's place and a window with a height.
@@ -65,7 +65,7 @@ export fn compare(
   // No row is reinserted, and the fewest move.
   claim if succeeds { wastes_no_rows(old_size, new_size, result.steps, same_row) }
 
-  // The callbacks are only asked about rows that exist, whatever they answer.
+  // Real rows. The callbacks are only asked about rows that exist, whatever they answer.
   claim before ask.same_row(i, j, _) { i < old_size and j < new_size }
   claim before ask.same_contents(i, j, _) { i < old_size and j < new_size }
 
@@ -73,9 +73,9 @@ export fn compare(
 }
 
 // Follows the same rules as `compare`, and is much faster if many rows of a long list have changed,
-// unless thousands of rows share an identity. Where several choices move equally few rows, the two
-// may choose differently. Both are quick if all but at most ten rows of the shorter list can stay
-// in order, as when a filter is set or cleared.
+// unless one identity has thousands of copies, or many have hundreds. Where several choices move
+// equally few rows, the two may choose differently. Both are quick if all but at most ten rows of
+// the shorter list can stay in order, as when a filter is set or cleared.
 //
 // `old_hash` and `new_hash` give a hash of a row's identity, such as its id. Rows with the same
 // identity need the same hash, or they may be removed and reinserted. Other rows may share one too,
@@ -89,7 +89,7 @@ export fn compare_hashed(
   same_row: fn(Size, Size) -> Bool,
   same_contents: fn(Size, Size) -> Bool,
 ) -> Changes fails BadView {
-  // A call is refused exactly if its view doesn't fit the old list.
+  // Refusals. A call is refused exactly if its view doesn't fit the old list.
   claim succeeds == is_view_of(view, old_size)
 
   // README.md's rules for the steps, the user's place and a window hold whatever the hashes are.
@@ -112,7 +112,7 @@ export fn compare_hashed(
     no_steps_move_fewer(old_size, new_size, result.steps, same_row)
   }
 
-  // The callbacks are only asked about rows that exist, whatever they answer.
+  // Real rows. The callbacks are only asked about rows that exist, whatever they answer.
   claim before ask.same_row(i, j, _) { i < old_size and j < new_size }
   claim before ask.same_contents(i, j, _) { i < old_size and j < new_size }
   claim before ask.old_hash(i, _) { i < old_size }

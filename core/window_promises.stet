@@ -72,7 +72,7 @@ pub spec fn keeps_rows_in_sight(kept: [Int], old_size: Int, before: View, top: I
 
 // ---- The exact top ----
 
-// The new top is the one that README.md's five rules give, after any scroll to the focus.
+// The new top is README.md's first choice of top, after any scroll to the focus.
 pub spec fn is_window_top(
   kept: [Int],
   stayed: [Int],
@@ -87,7 +87,7 @@ pub spec fn is_window_top(
   }
 }
 
-// This top is the one that README.md's five rules give.
+// This is README.md's first choice of top.
 pub spec fn is_unscrolled_top(
   kept: [Int],
   stayed: [Int],
@@ -117,8 +117,8 @@ pub spec fn is_unscrolled_top(
   }
 }
 
-// Rules 3 to 5: it's the old place, unless that doesn't show over half of the visible rows and
-// one of them would.
+// If the top row didn't stay, the top is its old place, unless that doesn't show over half of the
+// visible rows and one of them would.
 pub spec fn chooses_top(kept: [Int], old_size: Int, before: View, place: Int, top: Int) -> Bool {
   has_better = not shows_over_half(kept, old_size, before, place) and any j, row in kept {
     is_visible(before, row)
@@ -204,7 +204,7 @@ pub spec fn never_hides_focus_needlessly(
   }
 }
 
-// The five rules' top stands if it shows the focus, or if the user had scrolled away from that.
+// The first choice of top stands if it shows the focus, or if the user had scrolled away from that.
 pub spec fn never_scrolls_needlessly(
   kept: [Int],
   stayed: [Int],

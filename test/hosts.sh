@@ -64,13 +64,13 @@ check_example 1 <<'END'
 END
 
 check_example 2 <<'END'
-4 steps, top row 3
-4 steps, top row 3
-4 steps, top row 3
+top row 5, focus 7
 END
 
 check_example 3 <<'END'
-top row 5, focus 7
+4 steps, top row 3
+4 steps, top row 3
+4 steps, top row 3
 END
 
 compile hosts/c/bench.c -O2

@@ -14,7 +14,7 @@ proof fn a_visible_row_does_as_well(kept: [Int], view: View, top: Int) {
   }
 }
 
-// So rules 3 to 5, which only try some of the tops, find most of the rows if any top would.
+// So trying just the tops that visible rows give finds over half of those rows if any top would.
 proof fn finds_over_half(kept: [Int], old_size: Int, view: View) {
   require view.height > 0, view.top <= old_size
   claim every other in 0..kept.size {
@@ -38,7 +38,7 @@ proof fn only_one_place(stayed: [Int], row: Int, one: Int, other: Int) {
   if row > 0 and not stayed.has(row - 1) { only_one_place(stayed, row - 1, one, other) }
 }
 
-// So the five rules give only one top.
+// So there's only one first choice of top.
 proof fn only_one_top(
   kept: [Int],
   stayed: [Int],

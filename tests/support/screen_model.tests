@@ -129,7 +129,7 @@ pub fn window_top_on(screen: [Widget], old_size: Size, view: View) -> Int {
   tops_keeping_both(screen, visible, view, focus).min_by(other => (other - top).abs()) else top
 }
 
-// Rules 2 to 5, which don't look at the focus.
+// The first choice of top when nothing that's followed decides it. It doesn't look at the focus.
 fn unscrolled_top_on(screen: [Widget], visible: [Int], view: View) -> Int {
   last_top = max(screen.size - view.height, 0)
   if index_on(screen, view.top) is some(top) and screen[top].stayed() {
